@@ -98,6 +98,15 @@ pub fn digits_at(number: Nat, tops: [Digit]) -> List<Digit>? {
   }
 }
 
+pub fn count_with_total(total: Size, tops: [Digit]) -> Nat {
+  Table.of(tops, total).between(total, total)
+}
+
+// `position` has to be less than `count_with_total`.
+pub fn digits_with_total(total: Size, position: Nat, tops: [Digit]) -> List<Digit> {
+  read_digits(Table.of(tops, total), tops, total, position)
+}
+
 // Returns the list at a position among those with this total. `table` is the one for `tops`.
 fn read_digits(take table: Table, tops: [Digit], total: Size, take position: Nat) -> List<Digit> {
   var digits = List<Digit>(), rest = total

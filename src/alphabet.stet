@@ -1,0 +1,53 @@
+// Writes a long integer in the permitted characters.
+//
+// The numeration is bijective: with the alphabet "ab", the numbers from 0 are "", "a", "b", "aa",
+// "ab" and so on. There are no leading zeros to waste, so every text is a different number, and a
+// smaller number never has a longer text.
+import big { Nat }
+
+// Spaces are left out because messengers trim them and wrap lines at them.
+pub fn is_usable(characters: [u8]) -> Bool {
+  characters.size >= 2
+    and characters.all(character => character is '!'..='~')
+    and every i in 0..characters.size {
+      every j in 0..i { characters[i] != characters[j] }
+    }
+}
+
+pub data Alphabet { characters: List<u8> } where is_usable(characters)
+
+pub fn Alphabet.parse(text: Str) -> Alphabet? {
+  if is_usable(text.bytes) { Alphabet { characters: copy text.bytes } } else { none }
+}
+
+pub fn letters_and_digits() -> Alphabet {
+  Alphabet {
+    characters: copy "0123456789ABCDEFGHIJKLMNOPQRSTUVWXYZabcdefghijklmnopqrstuvwxyz".bytes,
+  }
+}
+
+// The lowest digit comes first.
+pub fn Alphabet.write(self, number: Nat) -> List<u8> {
+  base = Nat.from_u64(u64(@characters.size))
+  var text = List<u8>(), rest = number
+  while rest.checked_sub(Nat.from_u64(1)) is some(lowered) {
+    division = lowered.div_rem(base) else panic("an alphabet isn't empty")
+    digit = division.remainder.to_u64() else panic("a digit is below the base")
+    text.push(@characters[Int(digit)])
+    rest = division.quotient
+  }
+
+  text
+}
+
+// Returns none if the text has a character that isn't in the alphabet.
+pub fn Alphabet.read(self, text: [u8]) -> Nat? {
+  base = Nat.from_u64(u64(@characters.size))
+  var number = Nat.zero()
+  for character in reverse text {
+    digit = try @characters.find(character)
+    number = number.mul(base).add(Nat.from_u64(u64(digit + 1)))
+  }
+
+  number
+}

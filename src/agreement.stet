@@ -1,0 +1,97 @@
+// What the crew and the office settle before the crew leaves. Both ends keep a copy.
+import ./alphabet { Alphabet }
+import ./entries { Entry, Mistake }
+
+// The coder's table has an entry for each possible total, so limits can't be of any size. This is
+// more than anyone has shorn in a whole day. It doesn't limit counts, which can be escaped.
+pub const max_limit = 999
+
+pub type Limit = Int where 0 <= it <= max_limit
+pub type Positive = Size where it >= 1
+
+// `low` and `high` are the agreed limits on this shearer's count in one period, inclusive.
+pub data Shearer { name: Text, low: Limit, high: Limit } where low <= high
+
+pub data Agreement {
+  shearers: List<Shearer>,
+  periods: Positive,
+  max_change: Limit,  // how far a count may be from yesterday's, before it's escaped
+  max_length: Positive = 160,
+  alphabet: Alphabet = alphabet.letters_and_digits(),
+}
+
+pub fn parse(text: Str) -> Agreement {
+  var agreement = Agreement { shearers: [], periods: 1, max_change: 0 }
+  var labels = Set<Text>()
+  for entry in entries.parse(text) {
+    if entry.label != "shearer" and labels.has(entry.label) {
+      fail entry.mistake("{entry.label} was given already")
+    }
+
+    labels.add(entry.label)
+    agreement.apply(entry)
+  }
+
+  for required in ["periods", "change", "shearer"] {
+    if not labels.has(required) { fail Mistake { message: "there's no line for {required}" } }
+  }
+
+  agreement
+}
+
+fn Agreement.apply(edit self, entry: Entry) {
+  match entry.label {
+    "periods" => @periods = parse_positive(entry)
+    "length" => @max_length = parse_positive(entry)
+    "change" => {
+      @max_change = parse_limit(entry.value)
+        else fail entry.mistake("change has to be a whole number from 0 to {max_limit}")
+    }
+    "alphabet" => {
+      @alphabet = Alphabet.parse(entry.value)
+        else fail entry.mistake("expected two or more visible ASCII characters, with none repeated")
+    }
+    "shearer" => @add_shearer(entry)
+    else => fail entry.mistake("expected periods, change, length, alphabet or shearer")
+  }
+}
+
+fn Agreement.add_shearer(edit self, entry: Entry) {
+  shearer = parse_shearer(entry.value) else fail entry.mistake(
+    "expected a name and rising limits up to {max_limit}, as in Aroha 30..60"
+  )
+
+  // On a sheet, such a name would be cut short or taken for a comment.
+  if shearer.name.contains(":") or shearer.name.starts_with("#") {
+    fail entry.mistake("a name can't contain a colon or start with #")
+  }
+
+  if @find_shearer(shearer.name) is not none {
+    fail entry.mistake("{shearer.name} was given already")
+  }
+
+  @shearers.push(shearer)
+}
+
+pub fn Agreement.find_shearer(self, name: Str) -> Size? {
+  @shearers.find_where(shearer => shearer.name == name)
+}
+
+fn parse_shearer(text: Str) -> Shearer? {
+  limits = try text.words().last()
+  name = text.trim_suffix(limits).trim()
+  (low_text, high_text) = limits.cut_text("..")
+  low = try parse_limit(low_text)
+  high = try parse_limit(try high_text)
+  if name.is_empty() or low > high { none } else { Shearer { name, low, high } }
+}
+
+fn parse_limit(text: Str) -> Limit? { Limit.of(try text.parse_digits(10)) }
+
+fn parse_positive(entry: Entry) -> Positive {
+  if entry.value.parse_digits(10) is some(number) and Positive.of(number) is some(positive) {
+    return positive
+  }
+
+  fail entry.mistake("{entry.label} has to be a whole number from 1 to {Size.largest()}")
+}

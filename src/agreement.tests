@@ -1,0 +1,40 @@
+const smallest = "periods: 4\nchange: 5\nshearer: Mary Ann\t20..50\n"
+
+fn mistake_in(text: Str) -> Text {
+  _ = parse(text) catch mistake { return mistake.message }
+  "none"
+}
+
+test "the length and the alphabet are optional" {
+  shearers: List<Shearer> = [Shearer { name: "Mary Ann", low: 20, high: 50 }]
+  expect parse(smallest) == Agreement { shearers, periods: 4, max_change: 5, max_length: 160 }
+
+  agreement = parse("length: 40\nalphabet: #:a\n{smallest}shearer: Bill 0..999")
+  expect agreement.max_length == 40 and agreement.alphabet.characters == "#:a".bytes
+  expect agreement.shearers == shearers + [Shearer { name: "Bill", low: 0, high: 999 }]
+}
+
+test "a missing or repeated line is refused" {
+  expect mistake_in("") == "there's no line for periods"
+  expect mistake_in("periods: 4") == "there's no line for change"
+  expect mistake_in("periods: 4\nchange: 0") == "there's no line for shearer"
+  expect mistake_in("{smallest}change: 5") == "line 4: change was given already"
+  expect mistake_in("{smallest}shearer: Mary Ann 1..2") == "line 4: Mary Ann was given already"
+}
+
+test "a bad shearer is refused" {
+  value = each("", "Bill", "1..2", "Bill 3..2", "Bill -1..2", "Bill 0..1000", "Bill 1..", "Bill 5")
+  expect mistake_in("shearer: {value}")
+    == "line 1: expected a name and rising limits up to 999, as in Aroha 30..60"
+  expect mistake_in("shearer: {each("#1", "a:b")} 1..2")
+    == "line 1: a name can't contain a colon or start with #"
+}
+
+test "a bad setting is refused" {
+  expect mistake_in("periods: {each("0", "-1", "x", "", "99999999999999999999")}")
+    == "line 1: periods has to be a whole number from 1 to 72057594037927936"
+  expect mistake_in("change: 1000") == "line 1: change has to be a whole number from 0 to 999"
+  expect mistake_in("alphabet: aa")
+    == "line 1: expected two or more visible ASCII characters, with none repeated"
+  expect mistake_in("runs: 4") == "line 1: expected periods, change, length, alphabet or shearer"
+}

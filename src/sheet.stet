@@ -1,0 +1,93 @@
+// A day's tally sheet, and its text. A line looks like "Aroha: 44 0 - 41 = 85", where a dash is a
+// period that the shearer was absent for, and the total may be left out.
+import ./agreement { Agreement }
+import ./entries { Entry, Mistake }
+
+pub type Count = Int where it >= 0
+pub type Cell = absent | sheared(Count)
+
+// There's a row for each shearer, in the agreement's order, with a cell for each period.
+pub data Sheet { rows: List<List<Cell>> }
+
+pub fn Sheet.fits(self, agreement: Agreement) -> Bool {
+  @rows.size == agreement.shearers.size and @rows.all(row => row.size == agreement.periods)
+}
+
+// The lines may be in any order. A shearer with no line is a mistake, and isn't taken to be absent.
+pub fn parse(text: Str, agreement: Agreement) -> Sheet {
+  var rows = List.filled(agreement.shearers.size, List<Cell>())
+  for entry in entries.parse(text) {
+    at = agreement.find_shearer(entry.label)
+      else fail entry.mistake("{entry.label} isn't in the agreement")
+
+    if not rows[at].is_empty() { fail entry.mistake("{entry.label} was given already") }
+    rows[at] = parse_row(entry, agreement.periods)
+  }
+
+  if rows.find_where(row => row.is_empty()) is some(at) {
+    name = agreement.shearers[at].name
+    fail Mistake { message: "there's no line for {name}. Write - for each period of absence" }
+  }
+
+  Sheet { rows }
+}
+
+fn parse_row(entry: Entry, periods: Size) -> List<Cell> {
+  (cells, written_total) = entry.value.cut('=')
+  var row = List<Cell>()
+  for word in cells.words() {
+    cell = parse_cell(word)
+      else fail entry.mistake("{word} isn't - or a count from 0 to {Int.max_value()}")
+
+    row.push(cell)
+  }
+
+  if row.size != periods {
+    fail entry.mistake("expected {periods.with_noun("period", "periods")}, but found {row.size}")
+  }
+
+  if written_total is some(written) and written.trim() != "{total(row)}" {
+    fail entry.mistake("the counts add up to {total(row)}, not {written.trim()}")
+  }
+
+  row
+}
+
+fn parse_cell(word: Str) -> Cell? {
+  if word == "-" { :absent } else { :sheared(try Count.of(try word.parse_digits(10))) }
+}
+
+fn Cell.text(self) -> Text {
+  match self {
+    :absent => "-"
+    :sheared(count) => "{count}"
+  }
+}
+
+fn Cell.sheep(self) -> i128 {
+  match self {
+    :absent => 0
+    :sheared(count) => count
+  }
+}
+
+fn total(cells: [Cell]) -> i128 { cells.sum(cell => cell.sheep()) }
+
+// `parse` reads this back, so today's output can be tomorrow's "yesterday". A shearer who was
+// absent all day has no total, since 0 would look like a day's work.
+pub fn Sheet.text(self, agreement: Agreement) -> Text {
+  require @fits(agreement)
+
+  var text = ""
+  for at, row in @rows {
+    text.add("{agreement.shearers[at].name}: {row.map(cell => cell.text()).join(" ")}")
+    if not is_absent_all_day(row) { text.add(" = {total(row)}") }
+    text.add("\n")
+  }
+
+  by_period = List.filled_by(agreement.periods, period => @rows.sum(row => row[period].sheep()))
+  text.add("# total: {by_period.map(sheep => "{sheep}").join(" ")} = {by_period.sum()}\n")
+  text
+}
+
+pub fn is_absent_all_day(row: [Cell]) -> Bool { row.all(cell => cell is :absent) }

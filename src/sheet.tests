@@ -1,0 +1,41 @@
+import ./agreement as agreements
+
+fn crew() -> Agreement {
+  agreements.parse("periods: 2\nchange: 5\nshearer: Mary Ann 20..50\nshearer: Bill 0..9")
+}
+
+fn mistake_in(text: Str) -> Text {
+  _ = parse(text, crew()) catch Mistake(mistake) { return mistake.message }
+  "none"
+}
+
+test "rows take the agreement's order, and an absence isn't a zero" {
+  sheet = parse("Bill: - -\nMary Ann: 0  700 = 700", crew())
+  expect sheet == Sheet { rows: [[:sheared(0), :sheared(700)], [:absent, :absent]] }
+  expect sheet.text(crew()) == "Mary Ann: 0 700 = 700\nBill: - -\n# total: 0 700 = 700\n"
+}
+
+test "a printed sheet is read back the same" (a: Cell, b: Cell, c: Cell, d: Cell) {
+  sheet = Sheet { rows: [[a, b], [c, d]] }
+  expect parse(sheet.text(crew()), crew()) == sheet
+}
+
+test "the totals of the largest counts don't overflow" {
+  most = Cell.sheared(Int.max_value())
+  text = Sheet { rows: [[most, most], [most, most]] }.text(crew())
+  expect text.ends_with("18446744073709551614 18446744073709551614 = 36893488147419103228\n")
+}
+
+test "nothing that's missing or doubtful is guessed" {
+  expect mistake_in("Bill: 1 2")
+    == "there's no line for Mary Ann. Write - for each period of absence"
+  expect mistake_in("Will: 1 2") == "line 1: Will isn't in the agreement"
+  expect mistake_in("Bill: 1 2\nBill: 1 2") == "line 2: Bill was given already"
+  expect mistake_in("Bill:") == "line 1: expected 2 periods, but found 0"
+  expect mistake_in("Bill: 1 2 3") == "line 1: expected 2 periods, but found 3"
+  expect mistake_in("Bill: 1 2 = 4") == "line 1: the counts add up to 3, not 4"
+
+  word = each("-1", "+1", "1.5", "x", "9223372036854775808")
+  expect mistake_in("Bill: 1 {word}")
+    == "line 1: {word} isn't - or a count from 0 to 9223372036854775807"
+}

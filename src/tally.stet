@@ -1,0 +1,111 @@
+// Turns a sheet into a number, and back. The fields, from the lowest, are:
+//
+//   marks     the shearers who were absent all day
+//   marks     among the other shearers' cells, those that are absences
+//   marks     among the remaining cells, those whose counts are outside their windows
+//   escapes   each of those counts
+//   the rest  the number that the enumerative coder gives to the counts inside their windows
+import big { Nat }
+import ./agreement { Agreement }
+import ./packing { Malformed, Reader, Writer }
+import ./ranking { Digit }
+import ./sheet { Cell, Count, Sheet, is_absent_all_day }
+import ./window { Window }
+
+// What both ends expect of a sheet before it's sent: a window for each cell.
+pub type Forecast { rows: List<List<Window>> }
+
+pub fn Forecast.of_limits(agreement: Agreement) -> Forecast {
+  rows =
+    agreement.shearers.map(shearer => List.filled(agreement.periods, Window.of_limits(shearer)))
+  Forecast { rows }
+}
+
+// Adds the sheet to the fields that `writer` has, and returns the whole number.
+pub fn pack(take writer: Writer, sheet: Sheet, forecast: Forecast) -> Nat {
+  away = sheet.rows.map(row => is_absent_all_day(row))
+  writer.put_marks(away)
+
+  cells = unmarked(sheet.rows, away).flat_map(row => row)
+  absent = cells.map(cell => cell is :absent)
+  writer.put_marks(absent)
+
+  counts = cells.filter_map(cell => if cell is :sheared(count) { some(count) } else { none })
+  pack_counts(writer, counts, forecast.windows_at_work(away, absent))
+}
+
+pub fn unpack(take reader: Reader, forecast: Forecast) -> Sheet {
+  away = reader.next_marks(forecast.rows.size)
+  absent = reader.next_marks(unmarked(forecast.rows, away).sum(row => row.size))
+  counts = unpack_counts(reader, forecast.windows_at_work(away, absent))
+
+  var rows = forecast.rows.map(row => List.filled(row.size, Cell.absent))
+  var cells_read = 0, counts_read = 0
+  for at, is_away in away {
+    if is_away { continue }
+    for edit cell in rows[at] {
+      if not absent[cells_read] {
+        cell = :sheared(counts[counts_read])
+        counts_read += 1
+      }
+
+      cells_read += 1
+    }
+  }
+
+  Sheet { rows }
+}
+
+fn pack_counts(take writer: Writer, counts: [Count], windows: [Window]) -> Nat {
+  escaped = List.filled_by(counts.size, at => not windows[at].has(counts[at]))
+  writer.put_marks(escaped)
+
+  var digits = List<Digit>()
+  for at, window in windows {
+    if escaped[at] {
+      window.put_escaped(edit writer, counts[at])
+    } else {
+      digits.push(window.digit_of(counts[at]))
+    }
+  }
+
+  writer.finish(ranking.place_of(digits, tops_of(windows, escaped)).number())
+}
+
+fn unpack_counts(take reader: Reader, windows: [Window]) -> List<Count> {
+  escaped = reader.next_marks(windows.size)
+  var counts = List.filled(windows.size, Count(0))
+  for at, window in windows {
+    if escaped[at] { counts[at] = window.next_escaped(edit reader) }
+  }
+
+  digits = ranking.digits_at(reader.finish(), tops_of(windows, escaped)) else fail Malformed {}
+  var digits_read = 0
+  for at, window in windows {
+    if escaped[at] { continue }
+    counts[at] = window.count_at(digits[digits_read])
+    digits_read += 1
+  }
+
+  counts
+}
+
+// The windows of the cells that have counts.
+fn Forecast.windows_at_work(self, away: [Bool], absent: [Bool]) -> List<Window> {
+  unmarked(unmarked(@rows, away).flat_map(row => row), absent)
+}
+
+fn tops_of(windows: [Window], escaped: [Bool]) -> List<Digit> {
+  unmarked(windows, escaped).map(window => window.top())
+}
+
+fn unmarked<T: Copy>(items: [T], marks: [Bool]) -> List<T> {
+  require items.size == marks.size
+
+  var kept = List<T>()
+  for at, item in items {
+    if not marks[at] { kept.push(item) }
+  }
+
+  kept
+}

@@ -103,7 +103,7 @@ pub fn count_with_total(total: Size, tops: [Digit]) -> Nat {
 }
 
 // `position` has to be less than `count_with_total`.
-pub fn digits_with_total(total: Size, position: Nat, tops: [Digit]) -> List<Digit> {
+pub fn digits_with_total(total: Size, take position: Nat, tops: [Digit]) -> List<Digit> {
   read_digits(Table.of(tops, total), tops, total, position)
 }
 

@@ -1,6 +1,6 @@
 // Turns a sheet into a number, and back. The fields, from the lowest, are:
 //
-//   marks     the shearers who were absent all day
+//   marks     the shearers who were absent all day, or weren't, against the forecast
 //   marks     among the other shearers' cells, those that are absences
 //   marks     among the remaining cells, those whose counts are outside their windows
 //   escapes   each of those counts
@@ -12,19 +12,31 @@ import ./ranking { Digit }
 import ./sheet { Cell, Count, Sheet, is_absent_all_day }
 import ./window { Window }
 
-// What both ends expect of a sheet before it's sent: a window for each cell.
-pub type Forecast { rows: List<List<Window>> }
+// What both ends expect of a sheet before it's sent: who is away, and a window for each cell.
+pub type Forecast { away: List<Bool>, rows: List<List<Window>> }
 
 pub fn Forecast.of_limits(agreement: Agreement) -> Forecast {
   rows =
-    agreement.shearers.map(shearer => List.filled(agreement.periods, Window.of_limits(shearer)))
-  Forecast { rows }
+    agreement.shearers.map(shearer => { List.filled(agreement.periods, Window.of_limits(shearer)) })
+
+  Forecast { away: List.filled(rows.size, false), rows }
+}
+
+pub fn Forecast.of_changes(agreement: Agreement, yesterday: Sheet) -> Forecast {
+  require yesterday.fits(agreement)
+
+  rows = List.filled_by(yesterday.rows.size, at => {
+    shearer = agreement.shearers[at]
+    yesterday.rows[at].map(cell => Window.of_change(shearer, cell, agreement.max_change))
+  })
+
+  Forecast { away: yesterday.rows.map(row => is_absent_all_day(row)), rows }
 }
 
 // Adds the sheet to the fields that `writer` has, and returns the whole number.
 pub fn pack(take writer: Writer, sheet: Sheet, forecast: Forecast) -> Nat {
   away = sheet.rows.map(row => is_absent_all_day(row))
-  writer.put_marks(away)
+  writer.put_marks(differences(away, forecast.away))
 
   cells = unmarked(sheet.rows, away).flat_map(row => row)
   absent = cells.map(cell => cell is :absent)
@@ -35,7 +47,7 @@ pub fn pack(take writer: Writer, sheet: Sheet, forecast: Forecast) -> Nat {
 }
 
 pub fn unpack(take reader: Reader, forecast: Forecast) -> Sheet {
-  away = reader.next_marks(forecast.rows.size)
+  away = differences(reader.next_marks(forecast.away.size), forecast.away)
   absent = reader.next_marks(unmarked(forecast.rows, away).sum(row => row.size))
   counts = unpack_counts(reader, forecast.windows_at_work(away, absent))
 
@@ -97,6 +109,12 @@ fn Forecast.windows_at_work(self, away: [Bool], absent: [Bool]) -> List<Window> 
 
 fn tops_of(windows: [Window], escaped: [Bool]) -> List<Digit> {
   unmarked(windows, escaped).map(window => window.top())
+}
+
+fn differences(a: [Bool], b: [Bool]) -> List<Bool> {
+  require a.size == b.size
+
+  List.filled_by(a.size, at => a[at] != b[at])
 }
 
 fn unmarked<T: Copy>(items: [T], marks: [Bool]) -> List<T> {

@@ -27,3 +27,13 @@ test "any number is a sheet of the right shape, or is refused" (bytes: List<u8>)
   found = unpack(reader, Forecast.of_limits(small_crew())) catch Malformed(_) { return }
   expect found.fits(small_crew())
 }
+
+test "a sheet comes back from its changes" (drawn: DrawnSheet, yesterday: DrawnSheet) {
+  forecast = Forecast.of_changes(small_crew(), yesterday.sheet())
+  expect unpack(Reader.new(pack(Writer.new(), drawn.sheet(), forecast)), forecast) == drawn.sheet()
+}
+
+test "a day just like yesterday is number 0, even if a shearer is still away" {
+  same = sheet.parse("A: 9 20 5\nB: - - -\nC: 7 7 7", small_crew())
+  expect pack(Writer.new(), same, Forecast.of_changes(small_crew(), same)) == Nat.zero()
+}

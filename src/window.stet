@@ -3,12 +3,28 @@
 import ./agreement { Limit, Shearer }
 import ./packing { Malformed, Reader, Writer }
 import ./ranking { Digit }
-import ./sheet { Count }
+import ./sheet { Cell, Count }
 
-pub data Window { low: Limit, high: Limit } where low <= high
+// `start` is the count whose digit is 0, and digits rise with the distance from it. They go down
+// and up in turn, as in 0, -1, +1, -2, +2, until one side runs out.
+pub data Window { low: Limit, start: Limit, high: Limit } where low <= start <= high
 
 pub fn Window.of_limits(shearer: Shearer) -> Window {
-  Window { low: shearer.low, high: shearer.high }
+  Window { low: shearer.low, start: shearer.low, high: shearer.high }
+}
+
+// An absence, or a count outside the limits, says little about today. So it gets the whole limits.
+pub fn Window.of_change(shearer: Shearer, yesterday: Cell, max_change: Limit) -> Window {
+  claim shearer.low <= result.low and result.high <= shearer.high
+
+  limits = Window.of_limits(shearer)
+  :sheared(count) = yesterday else return limits
+  if not limits.has(count) { return limits }
+  Window {
+    low: max(limits.low, count - max_change),
+    start: count,
+    high: min(limits.high, count + max_change),
+  }
 }
 
 pub fn Window.has(self, count: Count) -> Bool { @low <= count <= @high }
@@ -16,18 +32,27 @@ pub fn Window.has(self, count: Count) -> Bool { @low <= count <= @high }
 // The largest digit.
 pub fn Window.top(self) -> Digit { Digit(@high - @low) }
 
+// How far the window reaches on both sides of its start.
+fn Window.reach(self) -> Int { min(@start - @low, @high - @start) }
+
 pub fn Window.digit_of(self, count: Count) -> Digit {
   require @has(count)
 
   claim result <= @top() and @count_at(result) == count
 
-  Digit(count - @low)
+  distance = (count - @start).abs()
+  if distance > @reach() { return Digit(@reach() + distance) }
+  Digit(2 * distance - Int(count < @start))
 }
 
 pub fn Window.count_at(self, digit: Digit) -> Count {
   require digit <= @top()
 
-  @low + digit
+  if digit <= 2 * @reach() {
+    return if digit % 2 == 0 { @start + digit / 2 } else { @start - (digit + 1) / 2 }
+  }
+
+  if @start - @low == @reach() { @low + digit } else { @high - digit }
 }
 
 // A count below the window is written as it is. One above it is written as the excess, which can be

@@ -1,5 +1,6 @@
 // Short checks of what both ends are supposed to hold, but that a message doesn't carry.
 import ./agreement { Agreement }
+import ./sheet { Sheet }
 
 // This is a prime that's larger than any alphabet. The agreement's check is the remainder of the
 // message's number by it, so changing one character, or swapping two neighbors, always spoils it.
@@ -28,6 +29,17 @@ pub fn of_agreement(agreement: Agreement) -> Check {
   check = mix_bytes(check, agreement.alphabet.characters)
   for shearer in agreement.shearers {
     check = mix(mix(mix_bytes(check, shearer.name), shearer.low), shearer.high)
+  }
+
+  check
+}
+
+pub fn of_sheet(sheet: Sheet) -> Check {
+  var check: Check = 1
+  for row in sheet.rows {
+    for cell in row {
+      check = mix(check, if cell is :sheared(count) { count % radix + 1 } else { 0 })
+    }
   }
 
   check

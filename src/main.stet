@@ -9,11 +9,23 @@ import ./sheet { Sheet }
 
 // Sends a shearing crew's tally sheet as a short text.
 type Command =
-  | encode(agreement: cli.File, sheet: cli.FileOrDash)  // print the shortest message for a sheet
-  // print the sheet for a message, or for standard input
-  | decode(agreement: cli.File, message: cli.AnyText?)
+  // print the shortest message for a sheet, which is standard input if it's -
+  | encode(agreement: cli.File, sheet: cli.FileOrDash, Encode)
+  // print the sheet for a message, which is read from standard input if it's left out
+  | decode(agreement: cli.File, message: cli.AnyText?, Decode)
+
+data Encode {
+  yesterday: cli.File?,  // yesterday's sheet, which is used only with --arrived
+  arrived: Bool,         // confirm that the other end has yesterday's sheet
+} where yesterday is not none or not arrived, "--arrived needs --yesterday"
+
+data Decode {
+  yesterday: cli.File?,  // yesterday's sheet, in case the message has changes from it
+}
 
 Command is cli.Cli
+Encode is cli.Cli { yesterday as "--yesterday SHEET" }
+Decode is cli.Cli { yesterday as "--yesterday SHEET" }
 
 // Why a run ends early.
 data Stop { exit_code: u8, reason: Text }
@@ -44,15 +56,24 @@ fn read_sheet(path: Path?, agreed: Agreement) -> Sheet {
   sheet.parse(text, agreed) catch Mistake(mistake) { fail bad_file(path, mistake.message) }
 }
 
+fn read_yesterday(file: cli.File?, agreed: Agreement) -> Sheet? {
+  read_sheet((try file).path(), agreed)
+}
+
 fn print(text: [u8]) {
   io.with_stdout(add => add(text)) catch e {
     fail Stop { exit_code: exit_output_lost, reason: "the output is incomplete: {e.unquoted()}" }
   }
 }
 
-fn encode(agreed: Agreement, sheet_path: Path?) {
+fn encode(agreed: Agreement, sheet_path: Path?, options: Encode) {
+  if options.yesterday is not none and not options.arrived {
+    io.print_error("tally: yesterday's sheet isn't used without --arrived")
+  }
+
+  yesterday = if options.arrived { read_yesterday(options.yesterday, agreed) } else { none }
   today = read_sheet(sheet_path, agreed)
-  text = message.encode(today, agreed) catch TooLong(long) {
+  text = message.encode(today, agreed, yesterday) catch TooLong(long) {
     reason =
       "the message needs {long.length} characters, but the agreed length is {agreed.max_length}"
     fail Stop { exit_code: exit_refused, reason }
@@ -61,10 +82,12 @@ fn encode(agreed: Agreement, sheet_path: Path?) {
   print(concat([text, "\n"]))
 }
 
-fn decode(agreed: Agreement, given: Text?) {
+fn decode(agreed: Agreement, given: Text?, options: Decode) {
+  yesterday = read_yesterday(options.yesterday, agreed)
+
   // No alphabet has white space, so any that's here was added on the way.
   text = (given else read_text(none)).words().list().join("")
-  today = message.decode(text, agreed) catch Refusal(refusal) {
+  today = message.decode(text, agreed, yesterday) catch Refusal(refusal) {
     fail Stop { exit_code: exit_refused, reason: refusal.reason }
   }
 
@@ -73,9 +96,12 @@ fn decode(agreed: Agreement, given: Text?) {
 
 fn run(command: Command) {
   match command {
-    :encode(agreement_file, sheet_file) =>
-      encode(read_agreement(agreement_file.path()), sheet_file.path())
-    :decode(agreement_file, given) => decode(read_agreement(agreement_file.path()), given?.text())
+    :encode(agreement_file, sheet_file, options) => {
+      encode(read_agreement(agreement_file.path()), sheet_file.path(), options)
+    }
+    :decode(agreement_file, given, options) => {
+      decode(read_agreement(agreement_file.path()), given?.text(), options)
+    }
   }
 }
 

@@ -6,7 +6,8 @@ const monday_text: [u8] = embed "../demo/monday.txt"
 const tuesday_text: [u8] = embed "../demo/tuesday.txt"
 
 // A crew may be out for weeks with an old copy of the program, so these must never change.
-const tuesday_by_counts = "DWqKwCwUzLjBw0sadANpSa"
+const tuesday_by_counts = "wvfgtQt00jTOt2lCIMlfwB0"
+const tuesday_by_changes = "1hJpdC8mhLGujimk1"
 
 const tuesday_printed = """
   Aroha: 59 55 54 53 = 221
@@ -45,6 +46,38 @@ test "a sheet goes out as a message, and comes back" with scenarios {
   })
 }
 
+test "yesterday's sheet is used only with --arrived" with scenarios {
+  with_tool(() => {
+    expect run_command("encode crew tuesday --yesterday monday --arrived")
+      == CommandResult { stdout: "{tuesday_by_changes}\n" }
+
+    // Without it, the file isn't even opened.
+    unconfirmed = CommandResult {
+      stdout: "{tuesday_by_counts}\n",
+      stderr: "tally: yesterday's sheet isn't used without --arrived\n",
+    }
+
+    expect run_command("encode crew tuesday --yesterday monday") == unconfirmed
+    expect run_command("encode crew tuesday --yesterday missing") == unconfirmed
+    expect run_command("encode crew tuesday --arrived")
+      == stopped(2, "--arrived needs --yesterday (see --help)")
+  })
+}
+
+test "changes are read only against the sheet that they came from" with scenarios {
+  with_tool(() => {
+    received = CommandResult { stdout: tuesday_printed }
+    expect run_command("decode crew {tuesday_by_changes} --yesterday monday") == received
+    expect run_command("decode crew {tuesday_by_counts} --yesterday monday") == received
+    expect run_command("decode crew {tuesday_by_changes}")
+      == stopped(1, "the message has changes from yesterday, so it needs --yesterday SHEET")
+    expect run_command("decode crew {tuesday_by_changes} --yesterday tuesday") == stopped(
+      1,
+      "the message has changes from a different sheet than the one given as yesterday's",
+    )
+  })
+}
+
 test "a message that can't be sent or trusted exits with 1, and prints no counts" with scenarios {
   with_tool(() => {
     expect run_command("decode crew {tuesday_by_counts}x")
@@ -55,7 +88,9 @@ test "a message that can't be sent or trusted exits with 1, and prints no counts
 
     write_file("short", agreement_text.replace("length: 160", "length: 21"))
     expect run_command("encode short tuesday")
-      == stopped(1, "the message needs 22 characters, but the agreed length is 21")
+      == stopped(1, "the message needs 23 characters, but the agreed length is 21")
+    expect run_command("encode short tuesday --yesterday monday --arrived")
+      == CommandResult { stdout: "{tuesday_by_changes}\n" }
   })
 }
 

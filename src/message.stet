@@ -1,6 +1,11 @@
-// A message is one long integer, written in the agreed alphabet. Its lowest field is the
-// agreement's check, and the sheet follows (see tally.stet). The integer is raised by 1 before it's
-// written, so that no message is empty.
+// A message is one long integer, written in the agreed alphabet. Its fields, from the lowest, are:
+//
+//   check   of the agreement
+//   flag    whether it has changes from yesterday, and not absolute counts
+//   check   of yesterday's sheet, only if the flag is set
+//   sheet   see tally.stet
+//
+// The integer is raised by 1 before it's written, so that no message is empty.
 import big { Nat }
 import ./agreement { Agreement }
 import ./check
@@ -15,33 +20,62 @@ pub table Refusal | reason: Str {
   too_long        | "the message is longer than the agreed length"
   bad_character   | "the message has a character that isn't in the agreed alphabet"
   damaged         | "the message is damaged, or was written under a different agreement"
+  needs_yesterday | "the message has changes from yesterday, so it needs --yesterday SHEET"
+  wrong_yesterday | "the message has changes from a different sheet than the one given as yesterday's"
 }
 
-pub fn encode(sheet: Sheet, agreement: Agreement) -> List<u8> {
+// `yesterday` is a sheet that the other end is known to have.
+pub fn encode(sheet: Sheet, agreement: Agreement, yesterday: Sheet?) -> List<u8> {
   require sheet.fits(agreement)
 
-  text = write(sheet, agreement)
+  // A tie goes to absolute counts, which can be read without any other sheet.
+  var text = write(sheet, agreement, none)
+  if yesterday is not none {
+    by_changes = write(sheet, agreement, yesterday)
+    if by_changes.size < text.size { text = by_changes }
+  }
+
   if text.size > agreement.max_length { fail TooLong { length: text.size } }
 
   // The crew can't be asked again, so nothing is sent that hasn't been read back.
-  read_back = decode(text, agreement) catch _ { panic("the message can't be read back") }
+  read_back = decode(text, agreement, yesterday) catch _ { panic("the message can't be read back") }
   if read_back != sheet { panic("the message reads back as another sheet") }
   text
 }
 
-fn write(sheet: Sheet, agreement: Agreement) -> List<u8> {
+// Writes the changes from `base`, or absolute counts if there's none.
+fn write(sheet: Sheet, agreement: Agreement, base: Sheet?) -> List<u8> {
   var writer = Writer.new()
   writer.put(check.of_agreement(agreement), check.radix)
-  number = tally.pack(writer, sheet, Forecast.of_limits(agreement))
+  writer.put_flag(base is not none)
+  if base is some(yesterday) { writer.put(check.of_sheet(yesterday), check.radix) }
+
+  number = tally.pack(writer, sheet, forecast_from(agreement, base))
   agreement.alphabet.write(number.add(Nat.from_u64(1)))
 }
 
-pub fn decode(text: [u8], agreement: Agreement) -> Sheet {
+pub fn decode(text: [u8], agreement: Agreement, yesterday: Sheet?) -> Sheet {
   if text.size > agreement.max_length { fail Refusal.too_long }
   raised = agreement.alphabet.read(text) else fail Refusal.bad_character
   number = raised.checked_sub(Nat.from_u64(1)) else fail Refusal.empty
 
   var reader = Reader.new(number)
   if reader.next(check.radix) != check.of_agreement(agreement) { fail Refusal.damaged }
-  tally.unpack(reader, Forecast.of_limits(agreement)) catch Malformed(_) { fail Refusal.damaged }
+  base = read_base(edit reader, yesterday)
+  tally.unpack(reader, forecast_from(agreement, base)) catch Malformed(_) { fail Refusal.damaged }
+}
+
+// Returns the sheet that the message has changes from, or none if it has absolute counts.
+fn read_base(edit reader: Reader, yesterday: Sheet?) -> Sheet? {
+  if not reader.next_flag() { return none }
+  base = yesterday else fail Refusal.needs_yesterday
+  if reader.next(check.radix) != check.of_sheet(base) { fail Refusal.wrong_yesterday }
+  base
+}
+
+fn forecast_from(agreement: Agreement, base: Sheet?) -> Forecast {
+  match base {
+    some(yesterday) => Forecast.of_changes(agreement, yesterday)
+    none => Forecast.of_limits(agreement)
+  }
 }

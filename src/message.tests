@@ -1,5 +1,6 @@
 import ./alphabet { Alphabet }
 import ./samples { DrawnSheet, small_crew }
+import ./sheet { Cell }
 
 const typical_text = "A: 12 0 -\nB: 3 14 9\nC: 7 7 7"
 
@@ -12,43 +13,43 @@ fn crew_with(characters: Str) -> Agreement {
 
 test "a sheet comes back from its message, in any alphabet" (drawn: DrawnSheet) {
   for crew in [crew_with("01"), crew_with("0123456789"), crew_with("-#:\"\\~")] {
-    text = encode(drawn.sheet(), crew)
+    text = encode(drawn.sheet(), crew, none)
     expect text.all(character => crew.alphabet.characters.has(character))
-    expect decode(text, crew) == drawn.sheet()
+    expect decode(text, crew, none) == drawn.sheet()
   }
 }
 
 test "a message may fill the agreed length, but not pass it" {
-  text = encode(typical(), small_crew())
+  text = encode(typical(), small_crew(), none)
   exact = Agreement { ..small_crew(), max_length: text.size }
-  expect encode(typical(), exact) == text and decode(text, exact) == typical()
+  expect encode(typical(), exact, none) == text and decode(text, exact, none) == typical()
 
   short = Agreement { ..small_crew(), max_length: text.size - 1 }
-  expect encode(typical(), short) fails TooLong { length: text.size }
-  expect decode(text, short) fails Refusal.too_long
+  expect encode(typical(), short, none) fails TooLong { length: text.size }
+  expect decode(text, short, none) fails Refusal.too_long
 }
 
 test "every wrong character and every swap of neighbors is caught" {
   crew = small_crew()
-  text = encode(typical(), crew)
+  text = encode(typical(), crew, none)
   for at in 0..text.size {
     for character in crew.alphabet.characters {
       var mistyped = copy text
       mistyped[at] = character
-      if mistyped != text { expect decode(mistyped, crew) fails Refusal.damaged }
+      if mistyped != text { expect decode(mistyped, crew, none) fails Refusal.damaged }
     }
 
     var swapped = copy text
     swapped.swap(at, (at + 1) % text.size)
-    if swapped != text { expect decode(swapped, crew) fails Refusal.damaged }
+    if swapped != text { expect decode(swapped, crew, none) fails Refusal.damaged }
   }
 }
 
 test "a message that's cut short, or isn't in the alphabet, is refused" {
-  text = encode(typical(), small_crew())
-  expect decode(text[..each(1..text.size)], small_crew()) fails Refusal.damaged
-  expect decode("", small_crew()) fails Refusal.empty
-  expect decode(concat([text, "é"]), small_crew()) fails Refusal.bad_character
+  text = encode(typical(), small_crew(), none)
+  expect decode(text[..each(1..text.size)], small_crew(), none) fails Refusal.damaged
+  expect decode("", small_crew(), none) fails Refusal.empty
+  expect decode(concat([text, "é"]), small_crew(), none) fails Refusal.bad_character
 }
 
 test "an agreement that differs is noticed" {
@@ -63,5 +64,36 @@ test "an agreement that differs is noticed" {
     else => other.shearers.truncate(2)
   }
 
-  expect decode(encode(typical(), small_crew()), other) fails Refusal.damaged
+  expect decode(encode(typical(), small_crew(), none), other, none) fails Refusal.damaged
+}
+
+test "the shorter kind is sent, and comes back" (today: DrawnSheet, other: DrawnSheet) {
+  // Yesterday is sometimes much like today, so that both kinds get chosen.
+  var yesterday = other.sheet()
+  for at in 0..each(0..=3) { yesterday.rows[at] = today.sheet().rows[at] }
+
+  crew = crew_with("01")
+  by_counts = write(today.sheet(), crew, none)
+  by_changes = write(today.sheet(), crew, yesterday)
+  text = encode(today.sheet(), crew, yesterday)
+  expect text == if by_changes.size < by_counts.size { by_changes } else { by_counts }
+  expect decode(by_counts, crew, yesterday) == today.sheet()
+  expect decode(by_changes, crew, yesterday) == today.sheet()
+}
+
+test "changes are refused without yesterday's sheet, or if any one cell of it differs" {
+  crew = small_crew()
+  text = write(typical(), crew, typical())
+  expect decode(text, crew, none) fails Refusal.needs_yesterday
+
+  cells: List<Cell> = [Cell.absent] + List.filled_by(100, count => Cell.sheared(count))
+  for at in 0..9 {
+    for cell in cells {
+      var other = typical()
+      other.rows[at / 3][at % 3] = cell
+      if other != typical() {
+        expect decode(text, crew, other) fails Refusal.wrong_yesterday
+      }
+    }
+  }
 }

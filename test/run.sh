@@ -9,6 +9,10 @@ printf 'Ann: 31 0 9000 = 9031\nBo: - 44 45 = 89\n# total: 31 44 9045 = 9120\n' >
 "$PROGRAM" decode crew < message > received
 diff monday received
 
+printf 'Ann: 32 0 30 = 62\nBo: - 44 43 = 87\n# total: 32 44 73 = 149\n' > tuesday
+"$PROGRAM" encode crew tuesday --yesterday monday --arrived > changes
+"$PROGRAM" decode crew --yesterday received < changes | diff tuesday -
+
 code=0
 "$PROGRAM" decode crew "$(cat message)7" > received 2> error || code=$?
 test "$code" = 1

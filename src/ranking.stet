@@ -1,6 +1,8 @@
 // The enumerative coder. It numbers every list of digits in which each digit is between 0 and its
 // own top. Lists with a smaller total come first, and those with the same total are in dictionary
 // order. No number is skipped, so a list with a small total has a small number.
+part ranking_proofs
+
 import big { Nat }
 
 pub type Digit = u16
@@ -14,23 +16,42 @@ type Table { at_most: List<Nat> }
 
 // The table for no digits. The one empty list has a total of 0.
 fn Table.empty(max_total: Size) -> Table {
+  claim result.at_most.size == max_total + 1 and result.is_for([])
+
   Table { at_most: List.filled(max_total + 1, Nat.from_u64(1)) }
 }
 
 fn Table.of(tops: [Digit], max_total: Size) -> Table {
+  claim result.at_most.size == max_total + 1 and result.is_for(tops)
+
   var table = Table.empty(max_total)
-  for top in reverse tops { table.add_digit(top) }
+  for i in reverse 0..tops.size {
+    invariant table.at_most.size == max_total + 1 and table.is_for(tops[i..])
+
+    table.add_first(tops[i..])
+  }
+
   table
 }
 
-fn Table.add_digit(edit self, top: Digit) {
-  take_differences(edit @at_most, Int(top) + 1)
+fn Table.add_first(edit self, tops: [Digit]) {
+  proved require tops.size > 0 and @is_for(tops[1..])
+
+  claim @at_most.size == old @at_most.size and @is_for(tops)
+
+  take_differences(edit @at_most, Int(tops[0]) + 1)
   take_running_sums(edit @at_most, 1)
+  proof adding_is_right(@at_most, tops, @at_most.size)
 }
 
-fn Table.remove_digit(edit self, top: Digit) {
+fn Table.remove_first(edit self, tops: [Digit]) {
+  proved require tops.size > 0 and @is_for(tops)
+
+  claim @at_most.size == old @at_most.size and @is_for(tops[1..])
+
   take_differences(edit @at_most, 1)
-  take_running_sums(edit @at_most, Int(top) + 1)
+  take_running_sums(edit @at_most, Int(tops[0]) + 1)
+  proof removing_is_right(@at_most, tops, @at_most.size)
 }
 
 // How many lists add up to less than `total`.
@@ -43,12 +64,39 @@ fn Table.between(self, low: Size, high: Size) -> Nat { minus(@at_most[high], @be
 
 // Multiplies the series by 1 - x^lag.
 fn take_differences(edit series: [Nat], lag: Size) {
-  for t in reverse lag..series.size { series[t] = minus(series[t], series[t - lag]) }
+  require lag >= 1
+
+  claim series.size == old series.size
+  claim every t in 0..series.size {
+    series[t].value() == (old series)[t].value() - term(old series, t - lag)
+  }
+
+  for t in reverse lag..series.size {
+    invariant every u in 0..series.size {
+      series[u].value()
+        == (old series)[u].value() - if u >= t { term(old series, u - lag) } else { 0 }
+    }
+
+    series[t] = minus(series[t], series[t - lag])
+  }
 }
 
 // Divides the series by 1 - x^lag.
 fn take_running_sums(edit series: [Nat], lag: Size) {
-  for t in lag..series.size { series[t] = series[t].add(series[t - lag]) }
+  require lag >= 1
+
+  claim series.size == old series.size
+  claim every t in 0..series.size {
+    series[t].value() == (old series)[t].value() + term(series, t - lag)
+  }
+
+  for t in lag..series.size {
+    invariant every u in 0..series.size {
+      series[u].value() == (old series)[u].value() + if u < t { term(series, u - lag) } else { 0 }
+    }
+
+    series[t] = series[t].add(series[t - lag])
+  }
 }
 
 fn minus(a: Nat, b: Nat) -> Nat { a.checked_sub(b) else panic("a count can't be negative") }
@@ -68,13 +116,20 @@ pub fn Place.number(self) -> Nat { @smaller.add(@position) }
 pub fn place_of(digits: [Digit], tops: [Digit]) -> Place {
   require digits.size == tops.size, every i in 0..tops.size { digits[i] <= tops[i] }
 
+  claim result.total == digits.sum() and result.position.value() == position_of(digits, tops)
+  claim result.smaller.value() == lists_up_to(tops, digits.sum() - 1)
+  claim result.peers.value() == lists_with(tops, digits.sum())
+
   total = digits.sum(digit => Int(digit))
   var table = Table.empty(total), position = Nat.zero(), rest = 0
   for i in reverse 0..tops.size {
+    invariant table.at_most.size == total + 1 and table.is_for(tops[i..])
+    invariant rest == digits[i..].sum() and position.value() == position_of(digits[i..], tops[i..])
+
     // A list that has a smaller digit here leaves more of the total to the digits after it.
     position = position.add(table.between(rest + 1, rest + digits[i]))
     rest += digits[i]
-    table.add_digit(tops[i])
+    table.add_first(tops[i..])
   }
 
   Place { total, smaller: table.below(total), peers: table.between(total, total), position }
@@ -82,6 +137,12 @@ pub fn place_of(digits: [Digit], tops: [Digit]) -> Place {
 
 // Returns the list that has this number, or none if there aren't that many lists.
 pub fn digits_at(number: Nat, tops: [Digit]) -> List<Digit>? {
+  claim if result is some(digits) {
+    fits(digits, tops) and number_of(digits, tops) == number.value()
+  }
+
+  claim if result is none { number.value() >= lists_up_to(tops, tops.sum()) }
+
   // The total isn't known yet. Growing the table keeps the work in step with it, however generous
   // the tops are.
   max_total = tops.sum(top => Int(top))
@@ -109,17 +170,50 @@ pub fn digits_with_total(total: Size, take position: Nat, tops: [Digit]) -> List
 
 // Returns the list at a position among those with this total. `table` is the one for `tops`.
 fn read_digits(take table: Table, tops: [Digit], total: Size, take position: Nat) -> List<Digit> {
-  var digits = List<Digit>(), rest = total
-  for top in tops {
-    table.at_most.truncate(rest + 1)
-    table.remove_digit(top)
+  proved require table.is_for(tops) and total < table.at_most.size
+  require position.compare(table.between(total, total)) < 0
 
-    var digit: Digit = 0
-    while not is_less(position, table.between(rest - digit, rest)) { digit += 1 }
+  claim fits(result, tops) and result.sum() == total
+  claim position_of(result, tops) == (old position).value()
+
+  var digits = List.filled(tops.size, Digit(0)), rest = total
+  for i in 0..tops.size {
+    invariant table.is_for(tops[i..]) and 0 <= rest < table.at_most.size
+    invariant position.value() < lists_with(tops[i..], rest)
+    invariant digits.size == tops.size and every j in 0..i { digits[j] <= tops[j] }
+    invariant digits[..i].sum() + rest == total
+    invariant passed_by(digits[..i], tops, total) + position.value() == (old position).value()
+
+    table.at_most.truncate(rest + 1)
+    table.remove_first(tops[i..])
+    digit = table.first_digit(tops[i..], rest, position)
     position = minus(position, table.between(rest - digit + 1, rest))
     rest -= digit
-    digits.push(digit)
+    digits[i] = digit
   }
 
+  proof passed_by_all(digits, tops, total, tops.size)
   digits
+}
+
+// Returns the first digit of the list at this position. The table is for the digits after it.
+fn Table.first_digit(self, tops: [Digit], total: Size, position: Nat) -> Digit {
+  proved require tops.size > 0 and @is_for(tops[1..]) and total < @at_most.size
+  proved require position.value() < lists_with(tops, total)
+
+  claim result <= tops[0] and result <= total
+  claim starting_below(tops, total, result)
+    <= position.value()
+    < starting_below(tops, total, result + 1)
+
+  var digit: Digit = 0
+  while not is_less(position, @between(total - digit, total)) {
+    invariant digit <= tops[0]
+      and digit <= total
+      and starting_below(tops, total, digit) <= position.value()
+
+    digit += 1
+  }
+
+  digit
 }

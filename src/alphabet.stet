@@ -28,9 +28,14 @@ pub fn letters_and_digits() -> Alphabet {
 
 // The lowest digit comes first.
 pub fn Alphabet.write(self, number: Nat) -> List<u8> {
+  claim result == @spelling(number.value())
+  claim every character in result { @characters.has(character) }
+
   base = Nat.from_u64(u64(@characters.size))
   var text = List<u8>(), rest = number
   while rest.checked_sub(Nat.from_u64(1)) is some(lowered) {
+    invariant text + @spelling(rest.value()) == @spelling(number.value())
+
     division = lowered.div_rem(base) else panic("an alphabet isn't empty")
     digit = division.remainder.to_u64() else panic("a digit is below the base")
     text.push(@characters[Int(digit)])
@@ -42,12 +47,53 @@ pub fn Alphabet.write(self, number: Nat) -> List<u8> {
 
 // Returns none if the text has a character that isn't in the alphabet.
 pub fn Alphabet.read(self, text: [u8]) -> Nat? {
+  claim (result is not none) == every character in text { @characters.has(character) }
+  claim if result is some(number) { number.value() == @value_of(text) }
+
   base = Nat.from_u64(u64(@characters.size))
   var number = Nat.zero()
-  for character in reverse text {
+  for at, character in reverse text {
+    invariant number.value() == @value_of(text[at..])
+    invariant every i in at..text.size { @characters.has(text[i]) }
+
     digit = try @characters.find(character)
     number = number.mul(base).add(Nat.from_u64(u64(digit + 1)))
   }
 
   number
+}
+
+// A number comes back from its text.
+pub fn number_comes_back(alphabet: Alphabet, number: Nat) -> Bool {
+  claim result
+
+  proof spelling_has_value(alphabet, number.value())
+  found = alphabet.read(alphabet.write(number)) else return false
+  found.compare(number) == 0
+}
+
+spec fn Alphabet.spelling(self, number: Int) -> [u8] {
+  decreases max(number, 0)
+
+  claim every character in result { @characters.has(character) }
+
+  if number <= 0 { return [] }
+  base = @characters.size
+  [@characters[(number - 1) % base]] + @spelling((number - 1) / base)
+}
+
+spec fn Alphabet.value_of(self, text: [u8]) -> Int {
+  if text.size == 0 { return 0 }
+  1 + (@characters.find(text[0]) else 0) + @characters.size * @value_of(text[1..])
+}
+
+proof fn spelling_has_value(alphabet: Alphabet, number: Int) {
+  require number >= 0
+  decreases number
+
+  claim alphabet.value_of(alphabet.spelling(number)) == number
+
+  if number > 0 {
+    spelling_has_value(alphabet, (number - 1) / alphabet.characters.size)
+  }
 }

@@ -67,6 +67,10 @@ fn print(text: [u8]) {
 }
 
 fn encode(agreed: Agreement, sheet_path: Path?, options: Encode) {
+  // Unless the user confirms that yesterday's sheet arrived, it's neither read nor used.
+  claim if not options.arrived { read_yesterday never called }
+  claim before message.encode(_, _, base) { options.arrived or base is none }
+
   if options.yesterday is not none and not options.arrived {
     io.print_error("tally: yesterday's sheet isn't used without --arrived")
   }

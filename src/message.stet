@@ -28,6 +28,21 @@ pub table Refusal | reason: Str {
 pub fn encode(sheet: Sheet, agreement: Agreement, yesterday: Sheet?) -> List<u8> {
   require sheet.fits(agreement)
 
+  claim if succeeds { decode(result, agreement, yesterday) == sheet }
+  claim if succeeds { result.size <= agreement.max_length }
+  claim if succeeds {
+    every character in result { agreement.alphabet.characters.has(character) }
+  }
+
+  // It's the shorter of the two kinds, and is refused only if neither fits.
+  spec counts_size = write(sheet, agreement, none).size
+  spec changes_size = write(sheet, agreement, yesterday).size
+  claim fails == (min(counts_size, changes_size) > agreement.max_length)
+  claim if succeeds { result.size == min(counts_size, changes_size) }
+
+  // With no yesterday, or nothing to gain by it, the message has absolute counts.
+  claim if succeeds and counts_size <= changes_size { result == write(sheet, agreement, none) }
+
   // A tie goes to absolute counts, which can be read without any other sheet.
   var text = write(sheet, agreement, none)
   if yesterday is not none {

@@ -48,6 +48,8 @@ pub fn Window.digit_of(self, count: Count) -> Digit {
 pub fn Window.count_at(self, digit: Digit) -> Count {
   require digit <= @top()
 
+  claim @has(result)
+
   if digit <= 2 * @reach() {
     return if digit % 2 == 0 { @start + digit / 2 } else { @start - (digit + 1) / 2 }
   }

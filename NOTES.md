@@ -19,3 +19,17 @@
 5. I get the shorter of the two kinds of message, in the permitted characters and length.
 6. A mistyped message, or the wrong agreement or yesterday's sheet, gets me a refusal and not
    someone's wrong pay.
+
+## Other rules
+- If both kinds of message are the same length, absolute counts are sent, since they need no other sheet.
+- A count outside the agreed limits is escaped in both kinds of message, even if it's close to yesterday's.
+- Where yesterday's cell was an absence or was outside the limits, today's is sent as an absolute count.
+- Every shearer in the agreement needs a line on the sheet, in any order. One who's left out isn't
+  taken to be absent. Names have to match exactly, and can't contain a colon or start with #.
+- The order of the shearers is part of the agreement. Its comments and its length don't change what a
+  message means, but `decode` refuses a message that's longer than its own copy allows.
+- White space in a message is ignored. Upper and lower case are different characters.
+- `--yesterday` without `--arrived` gives absolute counts and a note. `--arrived` alone is an error.
+- A message carries no date, and the program saves nothing.
+- A shearer who was absent all day is printed with no total.
+- Limits stop at 999 because the coder keeps a table entry for each possible total. Counts don't.

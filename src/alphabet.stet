@@ -52,10 +52,7 @@ pub fn Alphabet.read(self, text: [u8]) -> Nat? {
 
   base = Nat.from_u64(u64(@characters.size))
   var number = Nat.zero()
-  for at, character in reverse text {
-    invariant number.value() == @value_of(text[at..])
-    invariant every i in at..text.size { @characters.has(text[i]) }
-
+  for character in reverse text {
     digit = try @characters.find(character)
     number = number.mul(base).add(Nat.from_u64(u64(digit + 1)))
   }

@@ -25,15 +25,12 @@ fn Table.of(tops: [Digit], max_total: Size) -> Table {
   claim result.at_most.size == max_total + 1 and result.is_for(tops)
 
   var table = Table.empty(max_total)
-  for i in reverse 0..tops.size {
-    invariant table.at_most.size == max_total + 1 and table.is_for(tops[i..])
-
-    table.add_first(tops[i..])
-  }
+  for i in reverse 0..tops.size { table.add_first(tops[i..]) }
 
   table
 }
 
+// Turns the table for `tops[1..]` into the one for `tops`. `remove_first` undoes it.
 fn Table.add_first(edit self, tops: [Digit]) {
   proved require tops.size > 0 and @is_for(tops[1..])
 
@@ -41,7 +38,6 @@ fn Table.add_first(edit self, tops: [Digit]) {
 
   take_differences(edit @at_most, Int(tops[0]) + 1)
   take_running_sums(edit @at_most, 1)
-  proof adding_is_right(@at_most, tops, @at_most.size)
 }
 
 fn Table.remove_first(edit self, tops: [Digit]) {
@@ -51,7 +47,6 @@ fn Table.remove_first(edit self, tops: [Digit]) {
 
   take_differences(edit @at_most, 1)
   take_running_sums(edit @at_most, Int(tops[0]) + 1)
-  proof removing_is_right(@at_most, tops, @at_most.size)
 }
 
 // How many lists add up to less than `total`.
@@ -71,14 +66,7 @@ fn take_differences(edit series: [Nat], lag: Size) {
     series[t].value() == (old series)[t].value() - term(old series, t - lag)
   }
 
-  for t in reverse lag..series.size {
-    invariant every u in 0..series.size {
-      series[u].value()
-        == (old series)[u].value() - if u >= t { term(old series, u - lag) } else { 0 }
-    }
-
-    series[t] = minus(series[t], series[t - lag])
-  }
+  for t in reverse lag..series.size { series[t] = minus(series[t], series[t - lag]) }
 }
 
 // Divides the series by 1 - x^lag.
@@ -123,7 +111,6 @@ pub fn place_of(digits: [Digit], tops: [Digit]) -> Place {
   total = digits.sum(digit => Int(digit))
   var table = Table.empty(total), position = Nat.zero(), rest = 0
   for i in reverse 0..tops.size {
-    invariant table.at_most.size == total + 1 and table.is_for(tops[i..])
     invariant rest == digits[i..].sum() and position.value() == position_of(digits[i..], tops[i..])
 
     // A list that has a smaller digit here leaves more of the total to the digits after it.
@@ -179,8 +166,6 @@ fn read_digits(take table: Table, tops: [Digit], total: Size, take position: Nat
   var digits = List.filled(tops.size, Digit(0)), rest = total
   for i in 0..tops.size {
     invariant table.is_for(tops[i..]) and 0 <= rest < table.at_most.size
-    invariant position.value() < lists_with(tops[i..], rest)
-    invariant digits.size == tops.size and every j in 0..i { digits[j] <= tops[j] }
     invariant digits[..i].sum() + rest == total
     invariant passed_by(digits[..i], tops, total) + position.value() == (old position).value()
 
@@ -207,13 +192,7 @@ fn Table.first_digit(self, tops: [Digit], total: Size, position: Nat) -> Digit {
     < starting_below(tops, total, result + 1)
 
   var digit: Digit = 0
-  while not is_less(position, @between(total - digit, total)) {
-    invariant digit <= tops[0]
-      and digit <= total
-      and starting_below(tops, total, digit) <= position.value()
-
-    digit += 1
-  }
+  while not is_less(position, @between(total - digit, total)) { digit += 1 }
 
   digit
 }

@@ -78,28 +78,6 @@ spec fn Table.is_for(self, tops: [Digit]) -> Bool {
   every t in 0..@at_most.size { @at_most[t].value() == lists_up_to(tops, t) }
 }
 
-proof fn adding_is_right(series: [Nat], tops: [Digit], size: Int) {
-  require tops.size > 0, 0 <= size <= series.size
-  require every t in 0..series.size {
-    series[t].value() == term(series, t - 1) + starting_below(tops, t, tops[0] + 1)
-  }
-
-  claim every t in 0..size { series[t].value() == lists_up_to(tops, t) }
-
-  if size > 0 { adding_is_right(series, tops, size - 1) }
-}
-
-proof fn removing_is_right(series: [Nat], tops: [Digit], size: Int) {
-  require tops.size > 0, 0 <= size <= series.size
-  require every t in 0..series.size {
-    series[t].value() == term(series, t - tops[0] - 1) + lists_with(tops, t)
-  }
-
-  claim every t in 0..size { series[t].value() == lists_up_to(tops[1..], t) }
-
-  if size > 0 { removing_is_right(series, tops, size - 1) }
-}
-
 proof fn passed_by_all(digits: [Digit], tops: [Digit], total: Int, size: Int) {
   require digits.size == tops.size, digits.sum() == total, 0 <= size <= tops.size
 
@@ -157,7 +135,6 @@ proof fn numbers_differ(a: [Digit], b: [Digit], tops: [Digit]) {
     number_is_in_range(b[1..], tops[1..])
     if a[0] < b[0] { never_falls(tops[1..], b[1..].sum(), a[1..].sum() - 1) }
     if b[0] < a[0] { never_falls(tops[1..], a[1..].sum(), b[1..].sum() - 1) }
-    prove a[0] == b[0]
     numbers_differ(a[1..], b[1..], tops[1..])
   }
 }

@@ -48,7 +48,7 @@ that starts with `#` is a comment.
 | `alphabet: 0123456789` | The permitted characters, which are visible ASCII. The default is 0-9, A-Z and a-z |
 
 A count or a change outside its limits is escaped, which costs a character or two unless it's far
-out. So tight limits that are sometimes broken do better than generous ones.
+out. So tight limits that are sometimes broken can do better than generous ones.
 
 ## How it works
 

@@ -18,3 +18,10 @@ code=0
 test "$code" = 1
 test ! -s received
 grep -q damaged error
+
+# A message that couldn't be written mustn't look as if it was.
+if [ -w /dev/full ]; then
+  code=0
+  "$PROGRAM" encode crew monday > /dev/full 2> error || code=$?
+  test "$code" = 3
+fi

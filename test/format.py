@@ -1,0 +1,204 @@
+#!/usr/bin/env python3
+"""Compares the built program, $PROGRAM, with a plain model of the message format.
+
+Both ends may hold different copies of the program, so the model mustn't change to suit it. It goes
+from the text of the files to the text that's printed, and counts sheets by the usual table.
+"""
+import itertools
+import os
+import random
+import subprocess
+
+VISIBLE_ASCII = "".join(map(chr, range(33, 127)))
+NAMES = ["Al", "Al B", "al", "Hēmi", "O'Neil", "No. 7", "7", "-", "a=b", "x#", "total", "1..2"]
+ABSENT = "-"
+rng = random.Random(5)
+
+
+def place(digits, tops):
+    """How many lists have a smaller total, the same total, and the same but an earlier place."""
+    total = sum(digits)
+    ways, position, rest = [1] + [0] * total, 0, 0
+    for digit, top in reversed(list(zip(digits, tops))):
+        rest += digit
+        position += sum(ways[rest - smaller] for smaller in range(digit))
+        sums = [0, *itertools.accumulate(ways)]
+        ways = [sums[t + 1] - sums[max(t - top, 0)] for t in range(total + 1)]
+    return sum(ways[:total]), ways[total], position
+
+
+def unlimited(value):
+    """Like `marks` and `escape`, this gives a list of (digit, radix) fields, the lowest first."""
+    bits = (value + 1).bit_length() - 1
+    return [(1, 2)] * bits + [(0, 2), (value + 1 - 2**bits, 2**bits)]
+
+
+def marks(flags):
+    _, peers, position = place(flags, [1] * len(flags))
+    return unlimited(sum(flags)) + [(position, peers)]
+
+
+def escape(count, low, high):
+    side = [(count < low, 2)] if low > 0 else []
+    return side + ([(count, low)] if count < low else unlimited(count - high - 1))
+
+
+def check(values):
+    return sum(value * 3041**at for at, value in enumerate(reversed([1, *values]))) % 8191, 8191
+
+
+def agreement_check(crew):
+    values = [crew["periods"], crew["change"], len(crew["alphabet"]), *crew["alphabet"].encode()]
+    for name, low, high in crew["shearers"]:
+        values += [len(name.encode()), *name.encode(), low, high]
+    return check(values)
+
+
+def window(low, high, before, change):
+    """The counts that aren't escaped, in the order of their digits."""
+    counts = list(range(low, high + 1))
+    if before not in counts:
+        return counts
+    near = [count for count in counts if abs(count - before) <= change]
+    return sorted(near, key=lambda count: abs(count - before))
+
+
+def is_away(row):
+    return set(row) == {ABSENT}
+
+
+def message(crew, today, yesterday):
+    fields = [agreement_check(crew), (yesterday is not None, 2)]
+    if yesterday is not None:
+        fields.append(check(0 if cell == ABSENT else cell + 1 for row in yesterday for cell in row))
+    base = yesterday or [[None] * crew["periods"]] * len(today)
+
+    cells = [(cell, window(low, high, before, crew["change"]))
+             for (_, low, high), row, earlier in zip(crew["shearers"], today, base)
+             if not is_away(row) for cell, before in zip(row, earlier)]
+    counts = [(cell, expected) for cell, expected in cells if cell != ABSENT]
+    fields += marks([is_away(row) != is_away(earlier) for row, earlier in zip(today, base)])
+    fields += marks([cell == ABSENT for cell, _ in cells])
+    fields += marks([count not in expected for count, expected in counts])
+
+    digits, tops = [], []
+    for count, expected in counts:
+        if count in expected:
+            digits.append(expected.index(count))
+            tops.append(len(expected) - 1)
+        else:
+            fields += escape(count, min(expected), max(expected))
+
+    smaller, _, position = place(digits, tops)
+    number = smaller + position
+    for digit, radix in reversed(fields):
+        number = number * radix + digit
+
+    text, number = "", number + 1
+    while number > 0:
+        number, digit = divmod(number - 1, len(crew["alphabet"]))
+        text += crew["alphabet"][digit]
+    return text
+
+
+def printed(crew, rows):
+    def total(cells):
+        return sum(cell for cell in cells if cell != ABSENT)
+
+    def line(name, row):
+        ending = "" if is_away(row) else f" = {total(row)}"
+        return f"{name}: {' '.join(map(str, row))}{ending}\n"
+
+    lines = [line(name, row) for (name, _, _), row in zip(crew["shearers"], rows)]
+    return "".join(lines) + line("# total", [total(period) for period in zip(*rows)])
+
+
+def handwritten(crew, rows):
+    """The sheet as a person might write it: in any order, with comments and uneven spacing."""
+    def gap():
+        return rng.choice([" ", "  ", "\t"])
+
+    def word(cell):
+        return cell if cell == ABSENT else str(cell).zfill(rng.choice([1, 1, 3]))
+
+    lines = [f"{gap()}{name}:{gap().join(map(word, row))}{gap()}"
+             for (name, _, _), row in zip(crew["shearers"], rows)] + ["", "# Al: 1 2"]
+    rng.shuffle(lines)
+    return rng.choice(["", "\ufeff"]) + rng.choice(["\n", "\r\n"]).join(lines)
+
+
+def draw_crew():
+    def shearer(name):
+        low = rng.choice([0, 1, 2, 30, 990])
+        return name, low, min(low + rng.choice([0, 1, 9, 40, 40, 999]), 999)
+
+    return {
+        "shearers": [shearer(name) for name in rng.sample(NAMES, rng.randint(1, 7))],
+        "periods": rng.randint(1, 5),
+        "change": rng.choice([0, 1, 3, 6, 999]),
+        "alphabet": "".join(rng.sample(VISIBLE_ASCII, rng.choice([2, 3, 10, 62, 94]))),
+    }
+
+
+def draw_sheet(crew):
+    def cell(low, high):
+        odd = [ABSENT, ABSENT, 0, max(low - 1, 0), low, high, high + 1, 8190, 2**63 - 1,
+               rng.getrandbits(rng.randint(1, 63))]
+        return rng.choice(odd) if rng.random() < 0.3 else rng.randint(low, high)
+
+    return [[ABSENT] * crew["periods"] if rng.random() < 0.15
+            else [cell(low, high) for _ in range(crew["periods"])]
+            for _, low, high in crew["shearers"]]
+
+
+def draw_next_day(crew, yesterday):
+    def near(cell):
+        return cell if cell == ABSENT else min(max(cell + rng.randint(-4, 4), 0), 2**63 - 1)
+
+    return [fresh if rng.random() < 0.25 else [near(cell) for cell in row]
+            for row, fresh in zip(yesterday, draw_sheet(crew))]
+
+
+def tally(*arguments, text):
+    command = [os.environ["PROGRAM"], *arguments]
+    return subprocess.check_output(command, input=text.encode()).decode()
+
+
+def save(name, text):
+    with open(name, "wb") as file:
+        file.write(text.encode())
+
+
+def compare(crew, today, yesterday):
+    """Returns whether the changes were shorter."""
+    settings = "".join(f"{key}: {crew[key]}\n" for key in ["periods", "change", "alphabet"])
+    roster = "".join(f"shearer: {name} {low}..{high}\n" for name, low, high in crew["shearers"])
+    save("crew", f"length: 9999\n{settings}{roster}")
+    save("camp", handwritten(crew, yesterday))
+    save("office", printed(crew, yesterday))
+
+    by_counts, by_changes = message(crew, today, None), message(crew, today, yesterday)
+    shorter = min(by_counts, by_changes, key=len)
+    sheet, case = handwritten(crew, today), (crew, today, yesterday)
+    assert tally("encode", "crew", "-", text=sheet) == by_counts + "\n", case
+    sent = tally("encode", "crew", "-", "--yesterday", "camp", "--arrived", text=sheet)
+    assert sent == shorter + "\n", case
+    assert tally("decode", "crew", text=by_counts) == printed(crew, today), case
+    received = tally("decode", "crew", "--yesterday", "office", text=by_changes)
+    assert received == printed(crew, today), case
+    return shorter == by_changes
+
+
+def main():
+    by_changes = 0
+    for _ in range(300):
+        crew = draw_crew()
+        yesterday = draw_sheet(crew)
+        by_changes += compare(crew, draw_next_day(crew, yesterday), yesterday)
+
+    print(f"changes were shorter for {by_changes} of 300 sheets")
+    assert 10 < by_changes < 290
+
+
+if __name__ == "__main__":
+    main()

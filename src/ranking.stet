@@ -147,11 +147,16 @@ pub fn digits_at(number: Nat, tops: [Digit]) -> List<Digit>? {
 }
 
 pub fn count_with_total(total: Size, tops: [Digit]) -> Nat {
+  claim result.value() == lists_with(tops, total)
+
   Table.of(tops, total).between(total, total)
 }
 
 // `position` has to be less than `count_with_total`.
 pub fn digits_with_total(total: Size, take position: Nat, tops: [Digit]) -> List<Digit> {
+  claim fits(result, tops) and result.sum() == total
+  claim position_of(result, tops) == position.value()
+
   read_digits(Table.of(tops, total), tops, total, position)
 }
 

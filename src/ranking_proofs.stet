@@ -26,13 +26,13 @@ pub fn no_number_is_skipped(number: Nat, digits: [Digit], tops: [Digit]) -> Bool
   place_of(found, tops).number().compare(number) == 0
 }
 
-spec fn fits(digits: [Digit], tops: [Digit]) -> Bool {
+pub spec fn fits(digits: [Digit], tops: [Digit]) -> Bool {
   digits.size == tops.size and every i in 0..tops.size { digits[i] <= tops[i] }
 }
 
 // How many lists add up to `total` or less. Those that reach it exactly have a first digit from 0
 // to its top, and other digits that make up the rest.
-spec fn lists_up_to(tops: [Digit], total: Int) -> Int {
+pub spec fn lists_up_to(tops: [Digit], total: Int) -> Int {
   decreases (tops.size, max(total + 1, 0))
 
   if total < 0 { return 0 }
@@ -41,7 +41,7 @@ spec fn lists_up_to(tops: [Digit], total: Int) -> Int {
   lists_up_to(tops, total - 1) + exact
 }
 
-spec fn lists_with(tops: [Digit], total: Int) -> Int {
+pub spec fn lists_with(tops: [Digit], total: Int) -> Int {
   lists_up_to(tops, total) - lists_up_to(tops, total - 1)
 }
 
@@ -53,12 +53,12 @@ spec fn starting_below(tops: [Digit], total: Int, digit: Int) -> Int {
 }
 
 // How many lists have the same total as `digits`, and come before it in dictionary order.
-spec fn position_of(digits: [Digit], tops: [Digit]) -> Int {
+pub spec fn position_of(digits: [Digit], tops: [Digit]) -> Int {
   if digits.size == 0 or tops.size == 0 { return 0 }
   starting_below(tops, digits.sum(), digits[0]) + position_of(digits[1..], tops[1..])
 }
 
-spec fn number_of(digits: [Digit], tops: [Digit]) -> Int {
+pub spec fn number_of(digits: [Digit], tops: [Digit]) -> Int {
   lists_up_to(tops, digits.sum() - 1) + position_of(digits, tops)
 }
 
@@ -87,7 +87,7 @@ proof fn passed_by_all(digits: [Digit], tops: [Digit], total: Int, size: Int) {
   if size > 0 { passed_by_all(digits, tops, total, size - 1) }
 }
 
-proof fn never_falls(tops: [Digit], low: Int, high: Int) {
+pub proof fn never_falls(tops: [Digit], low: Int, high: Int) {
   require low <= high
   decreases (tops.size, high - low)
 
@@ -99,7 +99,7 @@ proof fn never_falls(tops: [Digit], low: Int, high: Int) {
   }
 }
 
-proof fn number_is_in_range(digits: [Digit], tops: [Digit]) {
+pub proof fn number_is_in_range(digits: [Digit], tops: [Digit]) {
   require fits(digits, tops)
 
   claim 0 <= position_of(digits, tops) < lists_with(tops, digits.sum())
@@ -122,7 +122,7 @@ proof fn smaller_totals_come_first(a: [Digit], b: [Digit], tops: [Digit]) {
   if a.sum() < b.sum() { never_falls(tops, a.sum(), b.sum() - 1) }
 }
 
-proof fn numbers_differ(a: [Digit], b: [Digit], tops: [Digit]) {
+pub proof fn numbers_differ(a: [Digit], b: [Digit], tops: [Digit]) {
   require fits(a, tops), fits(b, tops), number_of(a, tops) == number_of(b, tops)
 
   claim a == b

@@ -1,7 +1,7 @@
 // The range that one count is expected in. A count inside it becomes a digit for the enumerative
 // coder, and any other is escaped.
 import ./agreement { Limit, Shearer }
-import ./packing { Malformed, Reader, Writer }
+import ./packing { Malformed, Number, Reader, Writer, with_digit, with_flag, with_unlimited }
 import ./ranking { Digit }
 import ./sheet { Cell, Count }
 
@@ -62,11 +62,32 @@ pub fn Window.count_at(self, digit: Digit) -> Count {
 pub fn Window.put_escaped(self, edit writer: Writer, count: Count) {
   require not @has(count)
 
+  claim every rest: Number {
+    writer.below(rest) == (old writer).below(@with_escaped(count, rest))
+  }
+
   if @low > 0 { writer.put_flag(count < @low) }
   if count < @low { writer.put(count, @low) } else { writer.put_unlimited(count - @high - 1) }
 }
 
 pub fn Window.next_escaped(self, edit reader: Reader) -> Count {
+  // Any count outside the window comes back as it was, however far out it is.
+  claim every count: Count {
+    every rest: Number {
+      if not @has(count) and (old reader).unread() == @with_escaped(count, rest) {
+        succeeds and result == count and reader.unread() == rest
+      }
+    }
+  }
+
   if @low > 0 and reader.next_flag() { return reader.next(@low) }
   reader.next_unlimited().checked_add(@high + 1) else fail Malformed {}
+}
+
+pub spec fn Window.with_escaped(self, count: Count, rest: Number) -> Number {
+  opaque
+
+  if count < @low { return with_flag(true, with_digit(count, @low, rest)) }
+  excess = with_unlimited(count - @high - 1, rest)
+  if @low > 0 { with_flag(false, excess) } else { excess }
 }

@@ -129,6 +129,13 @@ pub fn digits_at(number: Nat, tops: [Digit]) -> List<Digit>? {
   }
 
   claim if result is none { number.value() >= lists_up_to(tops, tops.sum()) }
+  claim every digits: List<Digit> {
+    if fits(digits, tops) and number_of(digits, tops) == number.value() { result == digits }
+  } by {
+    number_is_in_range(digits, tops)
+    never_falls(tops, digits.sum(), tops.sum())
+    if result is some(found) { numbers_differ(found, digits, tops) }
+  }
 
   // The total isn't known yet. Growing the table keeps the work in step with it, however generous
   // the tops are.

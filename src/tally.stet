@@ -5,9 +5,11 @@
 //   marks     among the remaining cells, those whose counts are outside their windows
 //   escapes   each of those counts
 //   the rest  the number that the enumerative coder gives to the counts inside their windows
+part tally_proofs
+
 import big { Nat }
 import ./agreement { Agreement }
-import ./packing { Malformed, Reader, Writer }
+import ./packing { Malformed, Number, Reader, Writer, with_marks }
 import ./ranking { Digit }
 import ./sheet { Cell, Count, Sheet, is_absent_all_day }
 import ./window { Window }
@@ -69,11 +71,21 @@ pub fn unpack(take reader: Reader, forecast: Forecast) -> Sheet {
 }
 
 fn pack_counts(take writer: Writer, counts: [Count], windows: [Window]) -> Nat {
+  proved require counts.size == windows.size
+
+  claim result.value() == writer.below(counts_number(counts, windows)).value
+
+  spec start = writer
   escaped = List.filled_by(counts.size, at => not windows[at].has(counts[at]))
+  prove escaped == escape_marks(counts, windows)
   writer.put_marks(escaped)
 
   var digits = List<Digit>()
   for at, window in windows {
+    invariant digits == digits_before(at, counts, windows)
+    invariant writer.below(escapes_from(at, counts, windows))
+      == start.below(counts_number(counts, windows))
+
     if escaped[at] {
       window.put_escaped(edit writer, counts[at])
     } else {
@@ -81,19 +93,53 @@ fn pack_counts(take writer: Writer, counts: [Count], windows: [Window]) -> Nat {
     }
   }
 
+  proof digits_fit(counts.size, counts, windows)
   writer.finish(ranking.place_of(digits, tops_of(windows, escaped)).number())
 }
 
 fn unpack_counts(take reader: Reader, windows: [Window]) -> List<Count> {
+  claim if succeeds { result.size == windows.size }
+  claim every sent: List<Count> {
+    if has_counts(reader, sent, windows) { succeeds and result == sent }
+  }
+
+  spec start = reader
   escaped = reader.next_marks(windows.size)
   var counts = List.filled(windows.size, Count(0))
   for at, window in windows {
+    invariant every sent: List<Count> {
+      if has_counts(start, sent, windows) {
+        escaped == escape_marks(sent, windows)
+          and reader.unread() == escapes_from(at, sent, windows)
+          and every i in 0..at {
+            if escaped[i] { counts[i] == sent[i] }
+          }
+      }
+    }
+
     if escaped[at] { counts[at] = window.next_escaped(edit reader) }
+  }
+
+  prove every sent: List<Count> {
+    if has_counts(start, sent, windows) {
+      ranking.fits(digits_before(sent.size, sent, windows), tops_for(windows, escaped))
+    }
+  } by {
+    digits_fit(sent.size, sent, windows)
   }
 
   digits = ranking.digits_at(reader.finish(), tops_of(windows, escaped)) else fail Malformed {}
   var digits_read = 0
   for at, window in windows {
+    invariant digits_read == unmarked_before(at, escaped)
+    invariant every sent: List<Count> {
+      if has_counts(start, sent, windows) {
+        digits == digits_before(sent.size, sent, windows) and every i in 0..windows.size {
+          if i < at or escaped[i] { counts[i] == sent[i] }
+        }
+      }
+    }
+
     if escaped[at] { continue }
     counts[at] = window.count_at(digits[digits_read])
     digits_read += 1
@@ -108,6 +154,10 @@ fn Forecast.windows_at_work(self, away: [Bool], absent: [Bool]) -> List<Window> 
 }
 
 fn tops_of(windows: [Window], escaped: [Bool]) -> List<Digit> {
+  require windows.size == escaped.size
+
+  claim result == tops_for(windows, escaped)
+
   unmarked(windows, escaped).map(window => window.top())
 }
 
@@ -120,8 +170,12 @@ fn differences(a: [Bool], b: [Bool]) -> List<Bool> {
 fn unmarked<T: Copy>(items: [T], marks: [Bool]) -> List<T> {
   require items.size == marks.size
 
+  claim identical(result, without_marked(items, marks))
+
   var kept = List<T>()
   for at, item in items {
+    invariant identical(kept, kept_before(at, items, marks))
+
     if not marks[at] { kept.push(item) }
   }
 

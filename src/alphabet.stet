@@ -29,6 +29,7 @@ pub fn letters_and_digits() -> Alphabet {
 // The lowest digit comes first.
 pub fn Alphabet.write(self, number: Nat) -> List<u8> {
   claim result == @spelling(number.value())
+  claim @value_of(result) == number.value() by { spelling_has_value(self, number.value()) }
   claim every character in result { @characters.has(character) }
 
   base = Nat.from_u64(u64(@characters.size))
@@ -79,7 +80,7 @@ spec fn Alphabet.spelling(self, number: Int) -> [u8] {
   [@characters[(number - 1) % base]] + @spelling((number - 1) / base)
 }
 
-spec fn Alphabet.value_of(self, text: [u8]) -> Int {
+pub spec fn Alphabet.value_of(self, text: [u8]) -> Int {
   if text.size == 0 { return 0 }
   1 + (@characters.find(text[0]) else 0) + @characters.size * @value_of(text[1..])
 }

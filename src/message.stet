@@ -6,10 +6,12 @@
 //   sheet   see tally.stet
 //
 // The integer is raised by 1 before it's written, so that no message is empty.
+part message_proofs
+
 import big { Nat }
 import ./agreement { Agreement }
 import ./check
-import ./packing { Malformed, Reader, Writer }
+import ./packing { Malformed, Number, Reader, Writer, with_digit, with_flag }
 import ./sheet { Sheet }
 import ./tally { Forecast }
 
@@ -26,7 +28,7 @@ pub table Refusal | reason: Str {
 
 // `yesterday` is a sheet that the other end is known to have.
 pub fn encode(sheet: Sheet, agreement: Agreement, yesterday: Sheet?) -> List<u8> {
-  require sheet.fits(agreement)
+  require sheet.fits(agreement), is_usable(yesterday, agreement)
 
   claim if succeeds { decode(result, agreement, yesterday) == sheet }
   claim if succeeds { result.size <= agreement.max_length }
@@ -60,6 +62,14 @@ pub fn encode(sheet: Sheet, agreement: Agreement, yesterday: Sheet?) -> List<u8>
 
 // Writes the changes from `base`, or absolute counts if there's none.
 fn write(sheet: Sheet, agreement: Agreement, base: Sheet?) -> List<u8> {
+  require sheet.fits(agreement), is_usable(base, agreement)
+
+  claim if result.size <= agreement.max_length {
+    carries(result, sheet, agreement, base, forecast_from(agreement, base))
+  }
+
+  claim every character in result { agreement.alphabet.characters.has(character) }
+
   var writer = Writer.new()
   writer.put(check.of_agreement(agreement), check.radix)
   writer.put_flag(base is not none)
@@ -70,6 +80,20 @@ fn write(sheet: Sheet, agreement: Agreement, base: Sheet?) -> List<u8> {
 }
 
 pub fn decode(text: [u8], agreement: Agreement, yesterday: Sheet?) -> Sheet {
+  require is_usable(yesterday, agreement)
+
+  claim every sent: Sheet {
+    if carries(text, sent, agreement, none, forecast_from(agreement, none)) {
+      succeeds and result == sent
+    }
+  }
+
+  claim every sent: Sheet {
+    if carries(text, sent, agreement, yesterday, forecast_from(agreement, yesterday)) {
+      succeeds and result == sent
+    }
+  }
+
   if text.size > agreement.max_length { fail Refusal.too_long }
   raised = agreement.alphabet.read(text) else fail Refusal.bad_character
   number = raised.checked_sub(Nat.from_u64(1)) else fail Refusal.empty
@@ -89,8 +113,14 @@ fn read_base(edit reader: Reader, yesterday: Sheet?) -> Sheet? {
 }
 
 fn forecast_from(agreement: Agreement, base: Sheet?) -> Forecast {
+  require is_usable(base, agreement)
+
+  claim result.is_for(agreement)
+
   match base {
     some(yesterday) => Forecast.of_changes(agreement, yesterday)
     none => Forecast.of_limits(agreement)
   }
 }
+
+fn is_usable(base: Sheet?, agreement: Agreement) -> Bool { base?.fits(agreement) else true }

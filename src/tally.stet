@@ -16,8 +16,11 @@ import ./window { Window }
 
 // What both ends expect of a sheet before it's sent: who is away, and a window for each cell.
 pub type Forecast { away: List<Bool>, rows: List<List<Window>> }
+  claim @away.size == @rows.size
 
 pub fn Forecast.of_limits(agreement: Agreement) -> Forecast {
+  claim result.is_for(agreement)
+
   rows =
     agreement.shearers.map(shearer => { List.filled(agreement.periods, Window.of_limits(shearer)) })
 
@@ -26,6 +29,8 @@ pub fn Forecast.of_limits(agreement: Agreement) -> Forecast {
 
 pub fn Forecast.of_changes(agreement: Agreement, yesterday: Sheet) -> Forecast {
   require yesterday.fits(agreement)
+
+  claim result.is_for(agreement)
 
   rows = List.filled_by(yesterday.rows.size, at => {
     shearer = agreement.shearers[at]
@@ -37,6 +42,11 @@ pub fn Forecast.of_changes(agreement: Agreement, yesterday: Sheet) -> Forecast {
 
 // Adds the sheet to the fields that `writer` has, and returns the whole number.
 pub fn pack(take writer: Writer, sheet: Sheet, forecast: Forecast) -> Nat {
+  proved require forecast.fits(sheet)
+
+  claim result.value() == writer.below(sheet_number(sheet, forecast)).value
+
+  proof sizes_agree(sheet, forecast)
   away = sheet.rows.map(row => is_absent_all_day(row))
   writer.put_marks(differences(away, forecast.away))
 
@@ -45,19 +55,94 @@ pub fn pack(take writer: Writer, sheet: Sheet, forecast: Forecast) -> Nat {
   writer.put_marks(absent)
 
   counts = cells.filter_map(cell => if cell is :sheared(count) { some(count) } else { none })
+  prove counts == counts_in(cells) by { counts_are_filtered(cells.size, cells) }
   pack_counts(writer, counts, forecast.windows_at_work(away, absent))
 }
 
 pub fn unpack(take reader: Reader, forecast: Forecast) -> Sheet {
+  // Every sheet comes back from its number.
+  claim every sent: Sheet {
+    if has_sheet(reader, sent, forecast) { succeeds and result == sent }
+  }
+
+  claim if succeeds { forecast.fits(result) }
+
+  spec start = reader
+  prove every sent: Sheet {
+    if forecast.fits(sent) {
+      working(sent.rows, away_marks(sent)).size == working(forecast.rows, away_marks(sent)).size
+    }
+  } by {
+    sizes_agree(sent, forecast)
+  }
+
   away = differences(reader.next_marks(forecast.away.size), forecast.away)
-  absent = reader.next_marks(unmarked(forecast.rows, away).sum(row => row.size))
+  prove every sent: Sheet {
+    if has_sheet(start, sent, forecast) { away == away_marks(sent) }
+  }
+
+  cell_count = unmarked(forecast.rows, away).sum(row => row.size)
+  prove cell_count == working(forecast.rows, away).size
+  prove every sent: Sheet {
+    if has_sheet(start, sent, forecast) {
+      absence_marks(working(sent.rows, away)).size == cell_count
+        and reader.unread()
+          == with_marks(absence_marks(working(sent.rows, away)), at_work_number(sent, forecast))
+    }
+  }
+
+  absent = reader.next_marks(cell_count)
+  prove absent.size == working(forecast.rows, away).size
+  prove every sent: Sheet {
+    if has_sheet(start, sent, forecast) { absent == absence_marks(working(sent.rows, away)) }
+  } by {
+    sizes_agree(sent, forecast)
+  }
+
   counts = unpack_counts(reader, forecast.windows_at_work(away, absent))
+  prove every sent: Sheet {
+    if has_sheet(start, sent, forecast) { counts == counts_in(working(sent.rows, away)) }
+  } by {
+    sizes_agree(sent, forecast)
+  }
 
   var rows = forecast.rows.map(row => List.filled(row.size, Cell.absent))
   var cells_read = 0, counts_read = 0
   for at, is_away in away {
+    invariant same_shape(rows, forecast.rows)
+    invariant cells_read == working_before(at, forecast.rows, away).size
+    invariant cells_read <= absent.size and counts_read == unmarked_before(cells_read, absent)
+    invariant every i in at..rows.size { is_absent_all_day(rows[i]) }
+    invariant every sent: Sheet {
+      if has_sheet(start, sent, forecast) {
+        every i in 0..at { rows[i] == sent.rows[i] }
+      }
+    }
+
     if is_away { continue }
-    for edit cell in rows[at] {
+    proof row_is_in_place(at, away.size, forecast.rows, away)
+    spec first = cells_read
+    spec earlier = rows
+    prove every sent: Sheet {
+      if has_sheet(start, sent, forecast) {
+        has_row_at(working(sent.rows, away), sent.rows[at], first)
+      }
+    } by {
+      row_is_in_place(at, away.size, sent.rows, away)
+      same_sizes(at, sent.rows, forecast.rows, away)
+    }
+
+    for period, edit cell in rows[at] {
+      invariant rows.size == earlier.size and rows[at].size == earlier[at].size
+      invariant every i in 0..rows.size { i == at or rows[i] == earlier[i] }
+      invariant cells_read == first + period and counts_read == unmarked_before(cells_read, absent)
+      invariant every i in period..rows[at].size { rows[at][i] is :absent }
+      invariant every sent: Sheet {
+        if has_sheet(start, sent, forecast) {
+          every i in 0..period { rows[at][i] == sent.rows[at][i] }
+        }
+      }
+
       if not absent[cells_read] {
         cell = :sheared(counts[counts_read])
         counts_read += 1
@@ -150,6 +235,10 @@ fn unpack_counts(take reader: Reader, windows: [Window]) -> List<Count> {
 
 // The windows of the cells that have counts.
 fn Forecast.windows_at_work(self, away: [Bool], absent: [Bool]) -> List<Window> {
+  proved require away.size == @rows.size and absent.size == working(@rows, away).size
+
+  claim result == without_marked(working(@rows, away), absent)
+
   unmarked(unmarked(@rows, away).flat_map(row => row), absent)
 }
 
@@ -163,6 +252,8 @@ fn tops_of(windows: [Window], escaped: [Bool]) -> List<Digit> {
 
 fn differences(a: [Bool], b: [Bool]) -> List<Bool> {
   require a.size == b.size
+
+  claim result == difference_marks(a, b)
 
   List.filled_by(a.size, at => a[at] != b[at])
 }

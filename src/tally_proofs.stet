@@ -1,6 +1,119 @@
 // The number that a sheet has, and why it loses nothing.
 part of tally
 
+pub spec fn Forecast.fits(self, sheet: Sheet) -> Bool { same_shape(sheet.rows, @rows) }
+
+pub spec fn Forecast.is_for(self, agreement: Agreement) -> Bool {
+  @rows.size == agreement.shearers.size and every row in @rows { row.size == agreement.periods }
+}
+
+// The sheet is all that's left for this reader.
+pub spec fn has_sheet(reader: Reader, sheet: Sheet, forecast: Forecast) -> Bool {
+  forecast.fits(sheet) and reader.unread() == sheet_number(sheet, forecast)
+}
+
+pub spec fn sheet_number(sheet: Sheet, forecast: Forecast) -> Number {
+  require forecast.fits(sheet)
+
+  absent = absence_marks(working(sheet.rows, away_marks(sheet)))
+  rest = with_marks(absent, at_work_number(sheet, forecast))
+  with_marks(difference_marks(away_marks(sheet), forecast.away), rest)
+}
+
+// The part of a sheet's number that follows its absences.
+spec fn at_work_number(sheet: Sheet, forecast: Forecast) -> Number {
+  require forecast.fits(sheet)
+
+  sizes_agree(sheet, forecast)
+  away = away_marks(sheet)
+  cells = working(sheet.rows, away)
+  windows = without_marked(working(forecast.rows, away), absence_marks(cells))
+  counts_number(counts_in(cells), windows)
+}
+
+spec fn away_marks(sheet: Sheet) -> [Bool] { sheet.rows.map(row => is_absent_all_day(row)) }
+
+spec fn absence_marks(cells: [Cell]) -> [Bool] { cells.map(cell => cell is :absent) }
+
+spec fn difference_marks(a: [Bool], b: [Bool]) -> [Bool] {
+  opaque
+
+  require a.size == b.size
+
+  claim result.size == a.size and every i in 0..a.size { result[i] == (a[i] != b[i]) }
+
+  range_list(0, a.size).map(i => a[i] != b[i])
+}
+
+spec fn counts_in(cells: [Cell]) -> [Count] {
+  without_marked(cells.map(cell => count_in(cell)), absence_marks(cells))
+}
+
+spec fn count_in(cell: Cell) -> Count {
+  if cell is :sheared(count) { count } else { 0 }
+}
+
+proof fn counts_are_filtered(at: Int, cells: [Cell]) {
+  require 0 <= at <= cells.size
+
+  claim cells[..at].filter_map(cell => if cell is :sheared(count) { some(count) } else { none })
+    == kept_before(at, cells.map(cell => count_in(cell)), absence_marks(cells))
+
+  if at > 0 { counts_are_filtered(at - 1, cells) }
+}
+
+// The cells, or the windows, of the shearers who aren't away.
+spec fn working<T: Exact>(rows: [List<T>], away: [Bool]) -> [T] {
+  require rows.size == away.size
+
+  working_before(rows.size, rows, away)
+}
+
+spec fn working_before<T: Exact>(at: Int, rows: [List<T>], away: [Bool]) -> [T] {
+  require 0 <= at <= rows.size, rows.size == away.size
+
+  claim identical(result, kept_before(at, rows, away).flat_map(row => row))
+  claim result.size == kept_before(at, rows, away).sum(row => row.size)
+
+  if at == 0 { return [] }
+  earlier = working_before(at - 1, rows, away)
+  if away[at - 1] { earlier } else { earlier + rows[at - 1] }
+}
+
+spec fn same_shape(cells: [List<Cell>], windows: [List<Window>]) -> Bool {
+  cells.size == windows.size and every i in 0..cells.size { cells[i].size == windows[i].size }
+}
+
+spec fn has_row_at<T: Exact>(items: [T], row: [T], first: Int) -> Bool {
+  0 <= first <= items.size - row.size
+    and every i in 0..row.size { identical(items[first + i], row[i]) }
+}
+
+proof fn row_is_in_place<T: Exact>(at: Int, end: Int, rows: [List<T>], away: [Bool]) {
+  require 0 <= at < end <= rows.size, rows.size == away.size, not away[at]
+
+  claim has_row_at(working_before(end, rows, away), rows[at], working_before(at, rows, away).size)
+
+  if at < end - 1 { row_is_in_place(at, end - 1, rows, away) }
+}
+
+proof fn same_sizes(at: Int, cells: [List<Cell>], windows: [List<Window>], away: [Bool]) {
+  require 0 <= at <= cells.size, cells.size == away.size, same_shape(cells, windows)
+
+  claim working_before(at, cells, away).size == working_before(at, windows, away).size
+
+  if at > 0 { same_sizes(at - 1, cells, windows, away) }
+}
+
+proof fn sizes_agree(sheet: Sheet, forecast: Forecast) {
+  require forecast.fits(sheet)
+
+  spec away = away_marks(sheet)
+  claim working(sheet.rows, away).size == working(forecast.rows, away).size
+
+  same_sizes(sheet.rows.size, sheet.rows, forecast.rows, away_marks(sheet))
+}
+
 // The counts are all that's left for this reader.
 spec fn has_counts(reader: Reader, counts: [Count], windows: [Window]) -> Bool {
   counts.size == windows.size and reader.unread() == counts_number(counts, windows)

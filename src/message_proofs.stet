@@ -1,0 +1,54 @@
+// What `decode` makes of each kind of message. These rules are about `write`, so none of them rests
+// on the read-back in `encode`.
+part of message
+
+// Absolute counts come back exactly, whatever sheet the office gives as yesterday's, or with none.
+pub fn counts_come_back(sheet: Sheet, agreement: Agreement, at_office: Sheet?) -> Bool {
+  proved require sheet.fits(agreement) and is_usable(at_office, agreement)
+
+  claim succeeds and result
+
+  text = write(sheet, agreement, none)
+  text.size > agreement.max_length or decode(text, agreement, at_office) == sheet
+}
+
+// So do changes, if both ends have the same sheet for yesterday.
+pub fn changes_come_back(sheet: Sheet, agreement: Agreement, yesterday: Sheet) -> Bool {
+  proved require sheet.fits(agreement) and yesterday.fits(agreement)
+
+  claim succeeds and result
+
+  text = write(sheet, agreement, yesterday)
+  text.size > agreement.max_length or decode(text, agreement, yesterday) == sheet
+}
+
+spec fn with_header(agreement: Agreement, base: Sheet?, body: Number) -> Number {
+  rest = match base {
+    some(yesterday) => with_flag(true, with_digit(check.of_sheet(yesterday), check.radix, body))
+    none => with_flag(false, body)
+  }
+
+  with_digit(check.of_agreement(agreement), check.radix, rest)
+}
+
+spec fn is_permitted(text: [u8], agreement: Agreement) -> Bool {
+  text.size <= agreement.max_length
+    and every character in text { agreement.alphabet.characters.has(character) }
+}
+
+// The text is the message for this sheet, if `forecast` is the one that `base` gives.
+spec fn carries(
+  text: [u8],
+  sheet: Sheet,
+  agreement: Agreement,
+  base: Sheet?,
+  forecast: Forecast,
+) -> Bool {
+  opaque
+
+  number = Number { value: agreement.alphabet.value_of(text) - 1 }
+  is_permitted(text, agreement)
+    and number.value >= 0
+    and forecast.fits(sheet)
+    and number == with_header(agreement, base, tally.sheet_number(sheet, forecast))
+}

@@ -70,6 +70,10 @@ fn write(sheet: Sheet, agreement: Agreement, base: Sheet?) -> List<u8> {
 
   claim every character in result { agreement.alphabet.characters.has(character) }
 
+  claim if result.size <= agreement.max_length { is_intact(result, agreement) }
+  claim has_changes(result, agreement) == (base is not none)
+  claim if base is some(yesterday) { base_check(result, agreement) == check.of_sheet(yesterday) }
+
   var writer = Writer.new()
   writer.put(check.of_agreement(agreement), check.radix)
   writer.put_flag(base is not none)
@@ -93,6 +97,15 @@ pub fn decode(text: [u8], agreement: Agreement, yesterday: Sheet?) -> Sheet {
       succeeds and result == sent
     }
   }
+
+  // Nothing is read unless its check is right, and changes need a sheet that has theirs.
+  spec is_of_changes = is_intact(text, agreement) and has_changes(text, agreement)
+  claim if succeeds { is_intact(text, agreement) }
+  claim (fails :needs_yesterday) == (is_of_changes and yesterday is none)
+  claim (fails :wrong_yesterday)
+    == (is_of_changes
+      and yesterday is some(given)
+      and check.of_sheet(given) != base_check(text, agreement))
 
   if text.size > agreement.max_length { fail Refusal.too_long }
   raised = agreement.alphabet.read(text) else fail Refusal.bad_character

@@ -22,6 +22,54 @@ pub fn changes_come_back(sheet: Sheet, agreement: Agreement, yesterday: Sheet) -
   text.size > agreement.max_length or decode(text, agreement, yesterday) == sheet
 }
 
+// Any text that isn't marked as changes gives the same sheet, or the same refusal, whatever is
+// given as yesterday's.
+pub fn counts_ignore_yesterday(text: [u8], agreement: Agreement, yesterday: Sheet) -> Bool {
+  proved require yesterday.fits(agreement) and not has_changes(text, agreement)
+
+  claim result
+
+  outcome(text, agreement, yesterday) == outcome(text, agreement, none)
+}
+
+// A message of changes is never read without a sheet for yesterday.
+pub fn changes_need_yesterday(sheet: Sheet, agreement: Agreement, yesterday: Sheet) -> Bool {
+  proved require sheet.fits(agreement) and yesterday.fits(agreement)
+
+  claim result
+
+  text = write(sheet, agreement, yesterday)
+  text.size > agreement.max_length or outcome(text, agreement, none) == :refused(:needs_yesterday)
+}
+
+type Outcome = received(Sheet) | refused(Refusal)
+
+fn outcome(text: [u8], agreement: Agreement, yesterday: Sheet?) -> Outcome {
+  :received(decode(text, agreement, yesterday) catch refusal { return :refused(refusal) })
+}
+
+spec fn number_in(text: [u8], agreement: Agreement) -> Number {
+  Number { value: agreement.alphabet.value_of(text) - 1 }
+}
+
+// The text could be a message, and has this agreement's check.
+spec fn is_intact(text: [u8], agreement: Agreement) -> Bool {
+  number = number_in(text, agreement)
+  is_permitted(text, agreement)
+    and number.value >= 0
+    and packing.lowest(number, check.radix) == check.of_agreement(agreement)
+}
+
+spec fn has_changes(text: [u8], agreement: Agreement) -> Bool {
+  packing.lowest(packing.higher(number_in(text, agreement), check.radix), 2) == 1
+}
+
+// The check of the sheet that the text has changes from.
+spec fn base_check(text: [u8], agreement: Agreement) -> Int {
+  after_flag = packing.higher(packing.higher(number_in(text, agreement), check.radix), 2)
+  packing.lowest(after_flag, check.radix)
+}
+
 spec fn with_header(agreement: Agreement, base: Sheet?, body: Number) -> Number {
   rest = match base {
     some(yesterday) => with_flag(true, with_digit(check.of_sheet(yesterday), check.radix, body))
@@ -46,7 +94,7 @@ spec fn carries(
 ) -> Bool {
   opaque
 
-  number = Number { value: agreement.alphabet.value_of(text) - 1 }
+  number = number_in(text, agreement)
   is_permitted(text, agreement)
     and number.value >= 0
     and forecast.fits(sheet)

@@ -23,7 +23,7 @@ pub spec fn with_digit(digit: Int, radix: Int, rest: Number) -> Number {
   Number { value: digit + radix * rest.value }
 }
 
-spec fn lowest(number: Number, radix: Int) -> Int {
+pub spec fn lowest(number: Number, radix: Int) -> Int {
   opaque
 
   require radix > 0
@@ -31,7 +31,7 @@ spec fn lowest(number: Number, radix: Int) -> Int {
   number.value.floor_mod(radix)
 }
 
-spec fn higher(number: Number, radix: Int) -> Number {
+pub spec fn higher(number: Number, radix: Int) -> Number {
   opaque
 
   require radix > 0

@@ -1,5 +1,8 @@
 // Short checks of what both ends are supposed to hold, but that a message doesn't carry.
+part check_proofs
+
 import ./agreement { Agreement }
+import ./alphabet { Alphabet }
 import ./sheet { Sheet }
 
 // This is a prime that's larger than any alphabet. The agreement's check is the remainder of the

@@ -70,7 +70,7 @@ fn write(sheet: Sheet, agreement: Agreement, base: Sheet?) -> List<u8> {
 
   claim every character in result { agreement.alphabet.characters.has(character) }
 
-  claim if result.size <= agreement.max_length { is_intact(result, agreement) }
+  claim has_right_check(result, agreement)
   claim has_changes(result, agreement) == (base is not none)
   claim if base is some(yesterday) { base_check(result, agreement) == check.of_sheet(yesterday) }
 

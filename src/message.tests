@@ -45,6 +45,26 @@ test "every wrong character and every swap of neighbors is caught" {
   }
 }
 
+test "a slip in either kind is caught, in an alphabet of any size" {
+  crew = crew_with(List.filled_by(each(2..=94), at => u8(126 - at)).utf8_lossy())
+  text = write(typical(), crew, each(none, some(typical())))
+  for at in 0..text.size {
+    for character in crew.alphabet.characters {
+      var mistyped = copy text
+      mistyped[at] = character
+      if mistyped != text {
+        expect decode(mistyped, crew, typical()) fails Refusal.damaged
+      }
+    }
+
+    var swapped = copy text
+    swapped.swap(at, max(at - 1, 0))
+    if swapped != text {
+      expect decode(swapped, crew, typical()) fails Refusal.damaged
+    }
+  }
+}
+
 test "a message that's cut short, or isn't in the alphabet, is refused" {
   text = encode(typical(), small_crew(), none)
   expect decode(text[..each(1..text.size)], small_crew(), none) fails Refusal.damaged

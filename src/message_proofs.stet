@@ -42,6 +42,31 @@ pub fn changes_need_yesterday(sheet: Sheet, agreement: Agreement, yesterday: She
   text.size > agreement.max_length or outcome(text, agreement, none) == :refused(:needs_yesterday)
 }
 
+// A message of either kind is refused if it has one wrong character, two neighbors swapped or its
+// last character missing, whatever the alphabet and whatever is given as yesterday's sheet.
+pub fn slip_is_refused(
+  sheet: Sheet,
+  agreement: Agreement,
+  base: Sheet?,
+  typed: [u8],
+  at: Int,
+  at_office: Sheet?,
+) -> ProofOnly<Bool> {
+  proved require sheet.fits(agreement)
+    and is_usable(base, agreement)
+    and is_usable(at_office, agreement)
+
+  claim result
+
+  _sent = write(sheet, agreement, base)
+  _received = outcome(typed, agreement, at_office)
+  proof if check.has_slip(typed, _sent, at) and is_permitted(typed, agreement) {
+    check.slip_changes_remainder(agreement.alphabet, typed, _sent, at)
+  }
+
+  proof_only(not check.has_slip(typed, _sent, at) or _received is :refused(_))
+}
+
 type Outcome = received(Sheet) | refused(Refusal)
 
 fn outcome(text: [u8], agreement: Agreement, yesterday: Sheet?) -> Outcome {
@@ -52,12 +77,13 @@ spec fn number_in(text: [u8], agreement: Agreement) -> Number {
   Number { value: agreement.alphabet.value_of(text) - 1 }
 }
 
-// The text could be a message, and has this agreement's check.
 spec fn is_intact(text: [u8], agreement: Agreement) -> Bool {
+  is_permitted(text, agreement) and has_right_check(text, agreement)
+}
+
+spec fn has_right_check(text: [u8], agreement: Agreement) -> Bool {
   number = number_in(text, agreement)
-  is_permitted(text, agreement)
-    and number.value >= 0
-    and packing.lowest(number, check.radix) == check.of_agreement(agreement)
+  number.value >= 0 and packing.lowest(number, check.radix) == check.of_agreement(agreement)
 }
 
 spec fn has_changes(text: [u8], agreement: Agreement) -> Bool {

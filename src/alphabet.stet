@@ -28,6 +28,8 @@ pub fn letters_and_digits() -> Alphabet {
 
 // The lowest digit comes first.
 pub fn Alphabet.write(self, number: Nat) -> List<u8> {
+  claim never panics except ["deep recursion"]
+  claim terminates
   claim result == @spelling(number.value())
   claim @value_of(result) == number.value() by { spelling_has_value(self, number.value()) }
   claim every character in result { @characters.has(character) }
@@ -36,6 +38,7 @@ pub fn Alphabet.write(self, number: Nat) -> List<u8> {
   var text = List<u8>(), rest = number
   while rest.checked_sub(Nat.from_u64(1)) is some(lowered) {
     invariant text + @spelling(rest.value()) == @spelling(number.value())
+    decreases rest.value()
 
     division = lowered.div_rem(base) else panic("an alphabet isn't empty")
     digit = division.remainder.to_u64() else panic("a digit is below the base")

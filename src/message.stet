@@ -12,6 +12,7 @@ import big { Nat }
 import ./agreement { Agreement }
 import ./check
 import ./packing { Malformed, Number, Reader, Writer, with_digit, with_flag }
+import ./ranking
 import ./sheet { Sheet }
 import ./tally { Forecast }
 
@@ -29,6 +30,10 @@ pub table Refusal | reason: Str {
 // `yesterday` is a sheet that the other end is known to have.
 pub fn encode(sheet: Sheet, agreement: Agreement, yesterday: Sheet?) -> List<u8> {
   require sheet.fits(agreement), is_usable(yesterday, agreement)
+
+  // The crew gets a message or a length, so the read-back below always passes.
+  claim never panics except [ranking.too_many_digits, "deep recursion"]
+  claim terminates
 
   claim if succeeds { decode(result, agreement, yesterday) == sheet }
   claim if succeeds { result.size <= agreement.max_length }
@@ -64,6 +69,7 @@ pub fn encode(sheet: Sheet, agreement: Agreement, yesterday: Sheet?) -> List<u8>
 fn write(sheet: Sheet, agreement: Agreement, base: Sheet?) -> List<u8> {
   require sheet.fits(agreement), is_usable(base, agreement)
 
+  claim never panics except [ranking.too_many_digits, "deep recursion"]
   claim if result.size <= agreement.max_length {
     carries(result, sheet, agreement, base, forecast_from(agreement, base))
   }
@@ -85,6 +91,11 @@ fn write(sheet: Sheet, agreement: Agreement, base: Sheet?) -> List<u8> {
 
 pub fn decode(text: [u8], agreement: Agreement, yesterday: Sheet?) -> Sheet {
   require is_usable(yesterday, agreement)
+
+  // Any text at all gets a sheet or a refusal.
+  claim never panics except [ranking.too_many_digits, "deep recursion"]
+  claim terminates
+  claim if succeeds { result.fits(agreement) }
 
   claim every sent: Sheet {
     if carries(text, sent, agreement, none, forecast_from(agreement, none)) {

@@ -51,6 +51,9 @@ fn Writer.put_long(edit self, digit: Nat, radix: Nat) {
 }
 
 fn Reader.next_long(edit self, radix: Nat) -> Nat {
+  proved require radix.value() > 0
+
+  claim never panics except ["deep recursion"]
   claim result.value() < radix.value()
   claim (old self).unread() == with_digit(result.value(), radix.value(), @unread())
 
@@ -95,12 +98,15 @@ pub fn Reader.next_flag(edit self) -> Bool {
 pub fn Writer.put_unlimited(edit self, value: Int) {
   require 0 <= value < Int.max_value()
 
+  claim never panics except ["deep recursion"]
+  claim terminates
   claim every rest: Number {
     @below(rest) == (old self).below(with_unlimited(value, rest))
   }
 
   var group_size = 1
   while (value + 1) / 2 >= group_size {
+    decreases value + 1 - group_size
     invariant 1 <= group_size <= value + 1
     invariant every rest: Number {
       @below(from_group(group_size, value, rest)) == (old self).below(with_unlimited(value, rest))
@@ -115,6 +121,8 @@ pub fn Writer.put_unlimited(edit self, value: Int) {
 }
 
 pub fn Reader.next_unlimited(edit self) -> Int {
+  claim never panics except ["deep recursion"]
+  claim terminates
   claim if succeeds { result >= 0 }
   claim every value in 0..Int.max_value() {
     every rest: Number {
@@ -126,7 +134,8 @@ pub fn Reader.next_unlimited(edit self) -> Int {
 
   var group_size = 1
   while @next_flag() {
-    invariant group_size >= 1
+    decreases Int.max_value() - group_size
+    invariant group_size.is_power_of_two() and 1 <= group_size <= 1 << 62
     invariant every value in 0..Int.max_value() {
       every rest: Number {
         if (old self).unread() == with_unlimited(value, rest) {
@@ -144,6 +153,7 @@ pub fn Reader.next_unlimited(edit self) -> Int {
 // Writes how many items are marked, and then the position of this choice among all the choices of
 // that many. With no marks, it takes one bit.
 pub fn Writer.put_marks(edit self, marks: [Bool]) {
+  claim never panics except [ranking.too_many_digits, "deep recursion"]
   claim every rest: Number { @below(rest) == (old self).below(with_marks(marks, rest)) }
 
   digits = marks.map(is_marked => Digit(Int(is_marked)))
@@ -153,6 +163,7 @@ pub fn Writer.put_marks(edit self, marks: [Bool]) {
 }
 
 pub fn Reader.next_marks(edit self, size: Size) -> List<Bool> {
+  claim never panics except ["deep recursion"]
   claim if succeeds { result.size == size }
   claim every marks: List<Bool> {
     every rest: Number {
@@ -165,6 +176,7 @@ pub fn Reader.next_marks(edit self, size: Size) -> List<Bool> {
   marked = @next_unlimited()
   if marked > size { fail Malformed {} }
   tops = List.filled(size, Digit(1))
+  proof ranking.every_total_is_reached(tops, marked)
   position = @next_long(ranking.count_with_total(marked, tops))
   digits = ranking.digits_with_total(marked, position, tops)
   prove every marks: List<Bool> {

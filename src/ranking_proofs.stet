@@ -99,6 +99,16 @@ pub proof fn never_falls(tops: [Digit], low: Int, high: Int) {
   }
 }
 
+proof fn table_rises(table: Table, tops: [Digit], lag: Int) {
+  require table.is_for(tops), lag >= 0
+
+  claim every t in lag..table.at_most.size {
+    table.at_most[t - lag].value() <= table.at_most[t].value()
+  } by {
+    never_falls(tops, t - lag, t)
+  }
+}
+
 pub proof fn number_is_in_range(digits: [Digit], tops: [Digit]) {
   require fits(digits, tops)
 
@@ -136,5 +146,18 @@ pub proof fn numbers_differ(a: [Digit], b: [Digit], tops: [Digit]) {
     if a[0] < b[0] { never_falls(tops[1..], b[1..].sum(), a[1..].sum() - 1) }
     if b[0] < a[0] { never_falls(tops[1..], a[1..].sum(), b[1..].sum() - 1) }
     numbers_differ(a[1..], b[1..], tops[1..])
+  }
+}
+
+pub proof fn every_total_is_reached(tops: [Digit], total: Int) {
+  require 0 <= total <= tops.sum()
+
+  claim lists_with(tops, total) > 0
+
+  if tops.size > 0 {
+    rest = max(total - tops[0], 0)
+    every_total_is_reached(tops[1..], rest)
+    never_falls(tops[1..], rest, total)
+    never_falls(tops[1..], total - tops[0] - 1, rest - 1)
   }
 }

@@ -44,6 +44,7 @@ pub fn Forecast.of_changes(agreement: Agreement, yesterday: Sheet) -> Forecast {
 pub fn pack(take writer: Writer, sheet: Sheet, forecast: Forecast) -> Nat {
   proved require forecast.fits(sheet)
 
+  claim never panics except [ranking.too_many_digits, "deep recursion"]
   claim result.value() == writer.below(sheet_number(sheet, forecast)).value
 
   proof sizes_agree(sheet, forecast)
@@ -60,6 +61,8 @@ pub fn pack(take writer: Writer, sheet: Sheet, forecast: Forecast) -> Nat {
 }
 
 pub fn unpack(take reader: Reader, forecast: Forecast) -> Sheet {
+  claim never panics except [ranking.too_many_digits, "deep recursion"]
+
   // Every sheet comes back from its number.
   claim every sent: Sheet {
     if has_sheet(reader, sent, forecast) { succeeds and result == sent }
@@ -81,7 +84,7 @@ pub fn unpack(take reader: Reader, forecast: Forecast) -> Sheet {
     if has_sheet(start, sent, forecast) { away == away_marks(sent) }
   }
 
-  cell_count = unmarked(forecast.rows, away).sum(row => row.size)
+  cell_count = forecast.windows_of_workers(away).size
   prove cell_count == working(forecast.rows, away).size
   prove every sent: Sheet {
     if has_sheet(start, sent, forecast) {
@@ -156,8 +159,9 @@ pub fn unpack(take reader: Reader, forecast: Forecast) -> Sheet {
 }
 
 fn pack_counts(take writer: Writer, counts: [Count], windows: [Window]) -> Nat {
-  proved require counts.size == windows.size
+  require counts.size == windows.size
 
+  claim never panics except [ranking.too_many_digits, "deep recursion"]
   claim result.value() == writer.below(counts_number(counts, windows)).value
 
   spec start = writer
@@ -183,6 +187,7 @@ fn pack_counts(take writer: Writer, counts: [Count], windows: [Window]) -> Nat {
 }
 
 fn unpack_counts(take reader: Reader, windows: [Window]) -> List<Count> {
+  claim never panics except [ranking.too_many_digits, "deep recursion"]
   claim if succeeds { result.size == windows.size }
   claim every sent: List<Count> {
     if has_counts(reader, sent, windows) { succeeds and result == sent }
@@ -239,7 +244,16 @@ fn Forecast.windows_at_work(self, away: [Bool], absent: [Bool]) -> List<Window> 
 
   claim result == without_marked(working(@rows, away), absent)
 
-  unmarked(unmarked(@rows, away).flat_map(row => row), absent)
+  unmarked(@windows_of_workers(away), absent)
+}
+
+// The windows of the shearers who aren't away.
+fn Forecast.windows_of_workers(self, away: [Bool]) -> List<Window> {
+  proved require away.size == @rows.size
+
+  claim result == working(@rows, away)
+
+  unmarked(@rows, away).flat_map(row => row)
 }
 
 fn tops_of(windows: [Window], escaped: [Bool]) -> List<Digit> {

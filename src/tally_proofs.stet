@@ -73,7 +73,6 @@ spec fn working_before<T: Exact>(at: Int, rows: [List<T>], away: [Bool]) -> [T] 
   require 0 <= at <= rows.size, rows.size == away.size
 
   claim identical(result, kept_before(at, rows, away).flat_map(row => row))
-  claim result.size == kept_before(at, rows, away).sum(row => row.size)
 
   if at == 0 { return [] }
   earlier = working_before(at - 1, rows, away)

@@ -12,8 +12,14 @@ pub fn Entry.mistake(self, message: Str) -> Mistake {
 
 // A # starts a comment only at the start of a line, since an alphabet may contain one.
 pub fn parse(text: Str) -> List<Entry> {
+  claim succeeds == every line in lines_in(text) { line.has(':') }
+  claim if succeeds { are_entries_of(result, lines_in(text)) }
+
+  lines = text.trim_prefix("\u{feff}").lines()
   var entries = List<Entry>()
-  for index, untrimmed in text.trim_prefix("\u{feff}").lines() {
+  for index, untrimmed in lines {
+    invariant are_entries_of(entries, without_comments(lines[..index]))
+
     line = untrimmed.trim()
     if line.is_empty() or line.starts_with("#") { continue }
     (label, some(value)) = line.cut(':')
@@ -23,6 +29,23 @@ pub fn parse(text: Str) -> List<Entry> {
   }
 
   entries
+}
+
+// The lines that aren't blank or comments, without the white space around them.
+pub spec fn lines_in(text: Str) -> [[u8]] { without_comments(text.trim_prefix("\u{feff}").lines()) }
+
+pub spec fn without_comments(lines: [[u8]]) -> [[u8]] {
+  lines.map(line => line.trim()).filter(line => line.size > 0 and line[0] != '#')
+}
+
+pub spec fn label_of(line: [u8]) -> [u8] { line.cut(':').0.trim() }
+
+pub spec fn value_of(line: [u8]) -> [u8] { (line.cut(':').1 else "").trim() }
+
+spec fn are_entries_of(entries: [Entry], lines: [[u8]]) -> Bool {
+  entries.size == lines.size and every i, line in lines {
+    line.has(':') and entries[i].label == label_of(line) and entries[i].value == value_of(line)
+  }
 }
 
 test "comments, blank lines, a byte-order mark and CR LF are passed over" {

@@ -1,7 +1,9 @@
 // A day's tally sheet, and its text. A line looks like "Aroha: 44 0 - 41 = 85", where a dash is a
 // period that the shearer was absent for, and the total may be left out.
+part sheet_proofs
+
 import ./agreement { Agreement }
-import ./entries { Entry, Mistake }
+import ./entries { Entry, Mistake, label_of, value_of }
 
 pub type Count = Int where it >= 0
 pub type Cell = absent | sheared(Count)
@@ -15,8 +17,35 @@ pub fn Sheet.fits(self, agreement: Agreement) -> Bool {
 
 // The lines may be in any order. A shearer with no line is a mistake, and isn't taken to be absent.
 pub fn parse(text: Str, agreement: Agreement) -> Sheet {
+  // It returns the sheet that's written, and refuses only a text that isn't a sheet.
+  claim if succeeds { result.is_written_in(entries.lines_in(text), agreement) }
+  claim every sheet: Sheet {
+    if sheet.is_written_in(entries.lines_in(text), agreement) { succeeds and result == sheet }
+  }
+
+  spec lines = entries.lines_in(text)
   var rows = List.filled(agreement.shearers.size, List<Cell>())
-  for entry in entries.parse(text) {
+  for done, entry in entries.parse(text) {
+    invariant rows.size == agreement.shearers.size
+    invariant every i in 0..done { is_line_of(lines[i], rows, agreement) }
+    invariant every i in 0..done {
+      every j in 0..i { label_of(lines[i]) != label_of(lines[j]) }
+    }
+
+    invariant every k, row in rows {
+      row.size == 0
+        or (row.size == agreement.periods
+          and any i in 0..done { shearer_on(lines[i], agreement) == k })
+    }
+
+    invariant every sheet: Sheet {
+      if sheet.is_written_in(lines, agreement) {
+        every k, row in rows { row.size == 0 or row == sheet.rows[k] }
+      }
+    }
+
+    prove entry.label == label_of(lines[done]) and entry.value == value_of(lines[done])
+    prove agreement.find_shearer(entry.label) == shearer_on(lines[done], agreement)
     at = agreement.find_shearer(entry.label)
       else fail entry.mistake("{entry.label} isn't in the agreement")
 
@@ -33,13 +62,27 @@ pub fn parse(text: Str, agreement: Agreement) -> Sheet {
 }
 
 fn parse_row(entry: Entry, periods: Size) -> List<Cell> {
+  claim if succeeds { result.size == periods and says_row(entry.value, result) }
+  claim every meant: List<Cell> {
+    if meant.size == periods and says_row(entry.value, meant) { succeeds and result == meant }
+  }
+
   (cells, written_total) = entry.value.cut('=')
+  spec words = cells.word_list()
   var row = List<Cell>()
   for word in cells.words() {
+    invariant row.size <= words.size and _rest.remaining() == words[row.size..]
+    invariant every i in 0..row.size { says_cell(words[i], row[i]) }
+
+    prove row.size < words.size and word == words[row.size]
     cell = parse_cell(word)
       else fail entry.mistake("{word} isn't - or a count from 0 to {Int.max_value()}")
 
     row.push(cell)
+  }
+
+  prove every meant: List<Cell> {
+    if says_row(entry.value, meant) { row == meant }
   }
 
   if row.size != periods {
@@ -54,6 +97,8 @@ fn parse_row(entry: Entry, periods: Size) -> List<Cell> {
 }
 
 fn parse_cell(word: Str) -> Cell? {
+  claim every cell: Cell { (result == cell) == says_cell(word, cell) }
+
   if word == "-" { :absent } else { :sheared(try Count.of(try word.parse_digits(10))) }
 }
 
@@ -71,7 +116,11 @@ fn Cell.sheep(self) -> i128 {
   }
 }
 
-fn total(cells: [Cell]) -> i128 { cells.sum(cell => cell.sheep()) }
+fn total(cells: [Cell]) -> i128 {
+  claim result == sheep_in(cells)
+
+  cells.sum(cell => cell.sheep())
+}
 
 // `parse` reads this back, so today's output can be tomorrow's "yesterday". A shearer who was
 // absent all day has no total, since 0 would look like a day's work.

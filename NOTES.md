@@ -25,7 +25,8 @@
 - A count outside the agreed limits is escaped in both kinds of message, even if it's close to yesterday's.
 - Where yesterday's cell was an absence or was outside the limits, today's is sent as an absolute count.
 - Every shearer in the agreement needs a line on the sheet, in any order. One who's left out isn't
-  taken to be absent. Names have to match exactly, and can't contain a colon or start with #.
+  taken to be absent. Names have to match exactly, and can't contain a colon, or start with # or a
+  byte-order mark.
 - The order of the shearers is part of the agreement. Its comments and its length don't change what a
   message means, but `decode` refuses a message that's longer than its own copy allows.
 - White space in a message is ignored. Upper and lower case are different characters.

@@ -21,9 +21,13 @@ pub data Agreement {
 }
 
 pub fn parse(text: Str) -> Agreement {
+  claim if succeeds { result.has_usable_names() }
+
   var agreement = Agreement { shearers: [], periods: 1, max_change: 0 }
   var labels = Set<Text>()
   for entry in entries.parse(text) {
+    invariant agreement.has_usable_names()
+
     if entry.label != "shearer" and labels.has(entry.label) {
       fail entry.mistake("{entry.label} was given already")
     }
@@ -40,6 +44,10 @@ pub fn parse(text: Str) -> Agreement {
 }
 
 fn Agreement.apply(edit self, entry: Entry) {
+  proved require @has_usable_names() and not entry.value.has('\n')
+
+  claim @has_usable_names()
+
   match entry.label {
     "periods" => @periods = parse_positive(entry)
     "length" => @max_length = parse_positive(entry)
@@ -66,6 +74,11 @@ fn Agreement.add_shearer(edit self, entry: Entry) {
     fail entry.mistake("a name can't contain a colon or start with #")
   }
 
+  // On a sheet's first line, this would be dropped, and the name would no longer match.
+  if shearer.name.starts_with("\u{feff}") {
+    fail entry.mistake("a name can't start with an invisible byte-order mark")
+  }
+
   if @find_shearer(shearer.name) is not none {
     fail entry.mistake("{shearer.name} was given already")
   }
@@ -78,6 +91,10 @@ pub fn Agreement.find_shearer(self, name: Str) -> Size? {
 }
 
 fn parse_shearer(text: Str) -> Shearer? {
+  claim if result is some(shearer) {
+    is_trimmed(shearer.name) and (text.has('\n') or not shearer.name.has('\n'))
+  }
+
   limits = try text.words().last()
   name = text.trim_suffix(limits).trim()
   (low_text, high_text) = limits.cut_text("..")
@@ -95,3 +112,25 @@ fn parse_positive(entry: Entry) -> Positive {
 
   fail entry.mistake("{entry.label} has to be a whole number from 1 to {Size.largest()}")
 }
+
+// Each name can begin a line of a sheet and be read back, and no two are the same.
+pub spec fn Agreement.has_usable_names(self) -> Bool {
+  every i, shearer in @shearers {
+    is_usable_name(shearer.name) and every j in 0..i { @shearers[j].name != shearer.name }
+  }
+}
+
+pub spec fn is_usable_name(name: [u8]) -> Bool {
+  is_trimmed(name)
+    and not name.has(':')
+    and not name.has('\n')
+    and name[0] != '#'
+    and not name.starts_with("\u{feff}")
+}
+
+// It isn't empty, and has no white space at either end.
+pub spec fn is_trimmed(text: [u8]) -> Bool {
+  text.size > 0 and not is_white(text[0]) and not is_white(text[text.size - 1])
+}
+
+pub spec fn is_white(byte: u8) -> Bool { byte is ' ' | '\t' | '\n' | '\r' | 12 }

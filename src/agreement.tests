@@ -30,6 +30,10 @@ test "a bad shearer is refused" {
     == "line 1: a name can't contain a colon or start with #"
 }
 
+// A sheet that was printed with this name first couldn't be read back.
+expect mistake_in("shearer: \u{feff}Ann 20..50")
+  == "line 1: a name can't start with an invisible byte-order mark"
+
 test "a bad setting is refused" {
   expect mistake_in("periods: {each("0", "-1", "x", "", "99999999999999999999")}")
     == "line 1: periods has to be a whole number from 1 to 72057594037927936"

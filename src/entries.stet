@@ -12,6 +12,10 @@ pub fn Entry.mistake(self, message: Str) -> Mistake {
 
 // A # starts a comment only at the start of a line, since an alphabet may contain one.
 pub fn parse(text: Str) -> List<Entry> {
+  claim if succeeds {
+    every entry in result { not entry.value.has('\n') }
+  }
+
   claim succeeds == every line in lines_in(text) { line.has(':') }
   claim if succeeds { are_entries_of(result, lines_in(text)) }
 

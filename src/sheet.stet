@@ -2,7 +2,7 @@
 // period that the shearer was absent for, and the total may be left out.
 part sheet_proofs
 
-import ./agreement { Agreement }
+import ./agreement { Agreement, is_trimmed, is_usable_name, is_white }
 import ./entries { Entry, Mistake, label_of, value_of }
 
 pub type Count = Int where it >= 0
@@ -103,6 +103,8 @@ fn parse_cell(word: Str) -> Cell? {
 }
 
 fn Cell.text(self) -> Text {
+  claim is_word(result) and says_cell(result, self)
+
   match self {
     :absent => "-"
     :sheared(count) => "{count}"
@@ -127,16 +129,66 @@ fn total(cells: [Cell]) -> i128 {
 pub fn Sheet.text(self, agreement: Agreement) -> Text {
   require @fits(agreement)
 
+  claim if agreement.has_usable_names() { @is_written_in(entries.lines_in(result), agreement) }
+
+  spec var lines: List<List<u8>> = []
   var text = ""
   for at, row in @rows {
-    text.add("{agreement.shearers[at].name}: {row.map(cell => cell.text()).join(" ")}")
-    if not is_absent_all_day(row) { text.add(" = {total(row)}") }
-    text.add("\n")
+    invariant lines.size == at and text == joined_lines(lines)
+    invariant if agreement.has_usable_names() {
+      every i in 0..at {
+        is_printed_line(lines[i], agreement.shearers[i].name, @rows[i])
+      }
+    }
+
+    line = row_line(agreement.shearers[at].name, row)
+    text.add("{line}\n")
+    spec lines = lines + [line.bytes]
   }
 
   by_period = List.filled_by(agreement.periods, period => @rows.sum(row => row[period].sheep()))
-  text.add("# total: {by_period.map(sheep => "{sheep}").join(" ")} = {by_period.sum()}\n")
+  totals = totals_line(by_period)
+  text.add("{totals}\n")
+  proof if agreement.has_usable_names() {
+    printed_lines_are_read(text, lines, totals)
+    printed_lines_say_sheet(self, lines, agreement)
+  }
+
   text
+}
+
+fn row_line(name: Str, row: [Cell]) -> Text {
+  claim if is_usable_name(name) and row.size > 0 { is_printed_line(result, name, row) }
+
+  value = row_text(row)
+  proof if is_usable_name(name) and row.size > 0 { line_has_parts(name, value) }
+  "{name}: {value}"
+}
+
+fn row_text(row: [Cell]) -> Text {
+  claim if row.size > 0 {
+    says_row(result, row) and is_trimmed(result) and not result.has('\n')
+  }
+
+  words = row.map(cell => cell.text())
+  cells = words.join(" ")
+  proof if row.size > 0 { joined_words_are_read(words) }
+  if is_absent_all_day(row) { return cells }
+  sheep = "{total(row)}"
+  prove is_word(sheep)
+  proof total_is_cut_off(cells, sheep)
+  "{cells} = {sheep}"
+}
+
+fn totals_line(by_period: [i128]) -> Text {
+  claim is_comment(result)
+
+  words = by_period.map(sheep => "{sheep}")
+  prove every word in words { is_word(word) }
+  proof if words.size > 0 { joined_words_are_read(words) }
+  all = "{by_period.sum()}"
+  prove is_word(all)
+  "# total: {words.join(" ")} = {all}"
 }
 
 pub fn is_absent_all_day(row: [Cell]) -> Bool { row.all(cell => cell is :absent) }

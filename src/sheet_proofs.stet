@@ -1,5 +1,14 @@
-// What it means for a text to say a sheet.
+// What it means for a text to say a sheet, and why a printed sheet does.
 part of sheet
+
+// A printed sheet is read back with the same counts and absences.
+pub fn printed_sheet_comes_back(sheet: Sheet, agreement: Agreement) -> Bool {
+  proved require sheet.fits(agreement) and agreement.has_usable_names()
+
+  claim succeeds and result
+
+  parse(sheet.text(agreement), agreement) == sheet
+}
 
 // Each shearer has just one of these lines, and it says that shearer's row.
 pub spec fn Sheet.is_written_in(self, lines: [[u8]], agreement: Agreement) -> Bool {
@@ -45,4 +54,149 @@ spec fn says_cell(word: [u8], cell: Cell) -> Bool {
 
 spec fn sheep_in(cells: [Cell]) -> Int {
   cells.sum(cell => if cell is :sheared(count) { Int(count) } else { 0 })
+}
+
+// It could be a printed cell or total.
+spec fn is_word(text: [u8]) -> Bool {
+  text.size > 0 and every byte in text { byte is '-' | '0'..='9' }
+}
+
+spec fn is_one_line(text: [u8]) -> Bool { is_trimmed(text) and not text.has('\n') }
+
+spec fn is_comment(line: [u8]) -> Bool { is_one_line(line) and line[0] == '#' }
+
+spec fn is_kept(line: [u8]) -> Bool {
+  is_one_line(line) and line[0] != '#' and not line.starts_with("\u{feff}")
+}
+
+spec fn is_printed_line(line: [u8], name: [u8], row: [Cell]) -> Bool {
+  is_kept(line) and line.has(':') and label_of(line) == name and says_row(value_of(line), row)
+}
+
+spec fn joined_lines(lines: [[u8]]) -> [u8] { lines.flat_map(line => line + "\n") }
+
+proof fn words_split_at_space(left: [u8], right: [u8]) {
+  decreases left.size
+
+  claim (left + " " + right).word_list() == left.word_list() + right.word_list()
+
+  whole = left + " " + right
+  start = left.word_start(0)
+  if start < left.size {
+    end = left.word_end(start + 1)
+    prove whole.word_start(0) == start
+    prove whole.word_end(start + 1) == end
+    prove whole[end..] == left[end..] + " " + right
+    words_split_at_space(left[end..], right)
+  } else {
+    first = right.word_start(0)
+    prove whole.word_start(0) == left.size + 1 + first
+    if first < right.size {
+      prove whole.word_end(left.size + first + 2) == left.size + 1 + right.word_end(first + 1)
+    }
+  }
+}
+
+proof fn joined_words_are_read(words: [[u8]]) {
+  require words.size > 0, every word in words { is_word(word) }
+
+  claim words.join(" ").word_list() == words
+  claim is_one_line(words.join(" ")) and not words.join(" ").has('=')
+
+  last = words.size - 1
+  prove words[last].word_list() == [words[last]]
+  if last > 0 {
+    joined_words_are_read(words[..last])
+    words_split_at_space(words[..last].join(" "), words[last])
+  }
+}
+
+proof fn total_is_cut_off(cells: [u8], sheep: [u8]) {
+  require not cells.has('='), is_word(sheep)
+
+  spec parts = (cells + " = " + sheep).cut('=')
+  claim parts.0.word_list() == cells.word_list()
+  claim parts.1 is some(ending) and ending.trim() == sheep
+
+  cut_join(cells + " ", '=', " " + sheep)
+  prove cells + " = " + sheep == cells + " " + ['='] + (" " + sheep)
+  words_split_at_space(cells, "")
+  trimming_keeps(sheep)
+}
+
+proof fn trimming_keeps(text: [u8]) {
+  require is_trimmed(text)
+
+  claim text.trim() == text and (" " + text).trim() == text
+}
+
+proof fn line_has_parts(name: [u8], value: [u8]) {
+  require is_usable_name(name), is_one_line(value)
+
+  spec line = name + ": " + value
+  claim is_kept(line) and line.has(':')
+  claim label_of(line) == name and value_of(line) == value
+
+  cut_join(name, ':', " " + value)
+  prove name + ": " + value == name + [':'] + (" " + value)
+  trimming_keeps(name)
+  trimming_keeps(value)
+}
+
+proof fn joined_lines_are_split(lines: [[u8]]) {
+  require every line in lines { is_one_line(line) }
+
+  claim joined_lines(lines).line_list() == lines
+
+  if lines.size > 0 {
+    joined_lines_are_split(lines[1..])
+    prove joined_lines(lines) == lines[0] + "\n" + joined_lines(lines[1..])
+    prove joined_lines(lines).find_or_end('\n') == lines[0].size
+  }
+}
+
+proof fn printed_lines_are_read(text: Str, lines: [[u8]], comment: [u8]) {
+  require every line in lines { is_kept(line) }
+  require is_comment(comment), text == joined_lines(lines + [comment])
+
+  claim entries.lines_in(text) == lines
+
+  all = lines + [comment]
+  joined_lines_are_split(all)
+  prove text == all[0] + "\n" + joined_lines(all[1..])
+  prove not text.starts_with("\u{feff}")
+  prove text.lines() == all
+  prove text.trim_prefix("\u{feff}") == text
+  only_comment_is_dropped(lines, comment)
+}
+
+proof fn only_comment_is_dropped(lines: [[u8]], comment: [u8]) {
+  require is_comment(comment), every line in lines { is_kept(line) }
+
+  claim entries.without_comments(lines + [comment]) == lines
+
+  trimming_keeps(comment)
+  no_line_is_dropped(lines)
+}
+
+proof fn no_line_is_dropped(lines: [[u8]]) {
+  require every line in lines { is_kept(line) }
+
+  claim entries.without_comments(lines) == lines
+
+  if lines.last() is some(last) {
+    no_line_is_dropped(lines[..lines.size - 1])
+    trimming_keeps(last)
+  }
+}
+
+proof fn printed_lines_say_sheet(sheet: Sheet, lines: [[u8]], agreement: Agreement) {
+  require agreement.has_usable_names(), sheet.fits(agreement), lines.size == sheet.rows.size
+  require every i, line in lines {
+    is_printed_line(line, agreement.shearers[i].name, sheet.rows[i])
+  }
+
+  claim sheet.is_written_in(lines, agreement)
+
+  prove every i, line in lines { shearer_on(line, agreement) == i }
 }

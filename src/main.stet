@@ -52,6 +52,13 @@ fn read_agreement(path: Path) -> Agreement {
 }
 
 fn read_sheet(path: Path?, agreed: Agreement) -> Sheet {
+  claim if succeeds { result.fits(agreed) }
+  claim if succeeds {
+    any read_text(from) returned text {
+      from == path and result.is_written_in(entries.lines_in(text), agreed)
+    }
+  }
+
   text = read_text(path)
   sheet.parse(text, agreed) catch Mistake(mistake) { fail bad_file(path, mistake.message) }
 }
@@ -61,6 +68,8 @@ fn read_yesterday(file: cli.File?, agreed: Agreement) -> Sheet? {
 }
 
 fn print(text: [u8]) {
+  claim if succeeds { io.printed() == text }
+
   io.with_stdout(add => add(text)) catch e {
     fail Stop { exit_code: exit_output_lost, reason: "the output is incomplete: {e.unquoted()}" }
   }
@@ -70,6 +79,16 @@ fn encode(agreed: Agreement, sheet_path: Path?, options: Encode) {
   // Unless the user confirms that yesterday's sheet arrived, it's neither read nor used.
   claim if not options.arrived { read_yesterday never called }
   claim before message.encode(_, _, base) { options.arrived or base is none }
+
+  // It prints one line, which decodes to the sheet that was read from `sheet_path`.
+  claim if succeeds { print.calls.size == 1 }
+  claim before print(line) {
+    any read_sheet(from, _) returned today {
+      from == sheet_path and any message.encode(sent, used, _) returned text {
+        sent == today and used == agreed and line == text + "\n"
+      }
+    }
+  }
 
   if options.yesterday is not none and not options.arrived {
     io.print_error("tally: yesterday's sheet isn't used without --arrived")
@@ -87,6 +106,14 @@ fn encode(agreed: Agreement, sheet_path: Path?, options: Encode) {
 }
 
 fn decode(agreed: Agreement, given: Text?, options: Decode) {
+  // All that it prints is a sheet that was decoded, so a refusal prints no counts.
+  claim if succeeds { print.calls.size == 1 }
+  claim before print(printed) {
+    any message.decode(_, used, _) returned today {
+      used == agreed and printed == today.text(agreed)
+    }
+  }
+
   yesterday = read_yesterday(options.yesterday, agreed)
 
   // No alphabet has white space, so any that's here was added on the way.

@@ -3,7 +3,7 @@ part check_proofs
 
 import ./agreement { Agreement }
 import ./alphabet { Alphabet }
-import ./sheet { Sheet }
+import ./sheet { Cell, Sheet }
 
 // This is a prime that's larger than any alphabet. The agreement's check is the remainder of the
 // message's number by it, so changing one character, or swapping two neighbors, always spoils it.
@@ -38,9 +38,15 @@ pub fn of_agreement(agreement: Agreement) -> Check {
 }
 
 pub fn of_sheet(sheet: Sheet) -> Check {
+  claim result == after_rows(sheet.rows, sheet.rows.size)
+
   var check: Check = 1
-  for row in sheet.rows {
-    for cell in row {
+  for at, row in sheet.rows {
+    invariant check == after_rows(sheet.rows, at)
+
+    for period, cell in row {
+      invariant check == after_cells(after_rows(sheet.rows, at), row, period)
+
       check = mix(check, if cell is :sheared(count) { count % radix + 1 } else { 0 })
     }
   }

@@ -42,6 +42,26 @@ pub fn changes_need_yesterday(sheet: Sheet, agreement: Agreement, yesterday: She
   text.size > agreement.max_length or outcome(text, agreement, none) == :refused(:needs_yesterday)
 }
 
+// Nor is it read against a sheet that differs from the crew's in one cell.
+pub fn wrong_cell_is_refused(
+  sheet: Sheet,
+  agreement: Agreement,
+  yesterday: Sheet,
+  at_office: Sheet,
+  at: Int,
+  period: Int,
+) -> Bool {
+  proved require sheet.fits(agreement) and yesterday.fits(agreement) and at_office.fits(agreement)
+  proved require check.differ_in_one_cell(yesterday, at_office, at, period)
+
+  claim result
+
+  proof check.one_cell_changes_check(yesterday, at_office, at, period, yesterday.rows.size)
+  text = write(sheet, agreement, yesterday)
+  text.size > agreement.max_length
+    or outcome(text, agreement, at_office) == :refused(:wrong_yesterday)
+}
+
 // A message of either kind is refused if it has one wrong character, two neighbors swapped or its
 // last character missing, whatever the alphabet and whatever is given as yesterday's sheet.
 pub fn slip_is_refused(

@@ -21,6 +21,7 @@ pub data Agreement {
 }
 
 pub fn parse(text: Str) -> Agreement {
+  claim never panics
   claim if succeeds { result.has_usable_names() }
 
   var agreement = Agreement { shearers: [], periods: 1, max_change: 0 }

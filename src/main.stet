@@ -5,6 +5,7 @@ import system
 import ./agreement { Agreement }
 import ./entries { Mistake }
 import ./message { Refusal, TooLong }
+import ./ranking
 import ./sheet { Sheet }
 
 // Sends a shearing crew's tally sheet as a short text.
@@ -126,6 +127,9 @@ fn decode(agreed: Agreement, given: Text?, options: Decode) {
 }
 
 fn run(command: Command) {
+  // The sum is a printed sheet's grand total, which would take over 2^64 cells to overflow.
+  claim never panics except [ranking.too_many_digits, prelude.Slice.sum, "deep recursion"]
+
   match command {
     :encode(agreement_file, sheet_file, options) => {
       encode(read_agreement(agreement_file.path()), sheet_file.path(), options)

@@ -17,6 +17,8 @@ pub fn Sheet.fits(self, agreement: Agreement) -> Bool {
 
 // The lines may be in any order. A shearer with no line is a mistake, and isn't taken to be absent.
 pub fn parse(text: Str, agreement: Agreement) -> Sheet {
+  claim never panics
+
   // It returns the sheet that's written, and refuses only a text that isn't a sheet.
   claim if succeeds { result.is_written_in(entries.lines_in(text), agreement) }
   claim every sheet: Sheet {

@@ -27,8 +27,6 @@ pub fn parse(text: Str) -> Agreement {
   var agreement = Agreement { shearers: [], periods: 1, max_change: 0 }
   var labels = Set<Text>()
   for entry in entries.parse(text) {
-    invariant agreement.has_usable_names()
-
     if entry.label != "shearer" and labels.has(entry.label) {
       fail entry.mistake("{entry.label} was given already")
     }

@@ -68,7 +68,6 @@ pub fn Alphabet.read(self, text: [u8]) -> Nat? {
 pub fn number_comes_back(alphabet: Alphabet, number: Nat) -> Bool {
   claim result
 
-  proof spelling_has_value(alphabet, number.value())
   found = alphabet.read(alphabet.write(number)) else return false
   found.compare(number) == 0
 }

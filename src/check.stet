@@ -42,8 +42,6 @@ pub fn of_sheet(sheet: Sheet) -> Check {
 
   var check: Check = 1
   for at, row in sheet.rows {
-    invariant check == after_rows(sheet.rows, at)
-
     for period, cell in row {
       invariant check == after_cells(after_rows(sheet.rows, at), row, period)
 

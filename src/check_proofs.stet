@@ -42,16 +42,13 @@ pub proof fn slip_changes_remainder(alphabet: Alphabet, typed: [u8], sent: [u8],
   if at > 0 {
     slip_changes_remainder(alphabet, typed[1..], sent[1..], at - 1)
     change = alphabet.value_of(typed[1..]) - alphabet.value_of(sent[1..])
-    prove alphabet.value_of(typed) - alphabet.value_of(sent) == base * change
     product_is_no_multiple(base, change)
   } else if has_swap(typed, sent, 0) {
     step = (alphabet.characters.find(sent[0]) else 0) - (alphabet.characters.find(sent[1]) else 0)
-    prove typed[1..][1..] == sent[1..][1..]
-    prove alphabet.value_of(typed[1..]) - alphabet.value_of(sent[1..]) == step
+
+    // The first digit falls by `step`, and the second, which is worth `base`, rises by as much.
     prove alphabet.value_of(typed) - alphabet.value_of(sent) == (base - 1) * step
     product_is_no_multiple(base - 1, step)
-  } else if differ_only_at(typed, sent, 0) {
-    prove typed[1..] == sent[1..]
   }
 }
 
@@ -71,12 +68,9 @@ proof fn product_is_no_multiple(factor: Int, number: Int) {
   claim not is_multiple(factor * number)
 
   if factor > 1 {
+    // This is where the radix has to be prime.
     prove radix % factor != 0 by { cases factor }
     product_is_no_multiple(radix % factor, number)
-    if is_multiple(factor * number) {
-      times = (factor * number).floor_div(radix)
-      prove radix % factor * number == radix * (number - radix / factor * times)
-    }
   }
 }
 
@@ -135,10 +129,7 @@ proof fn difference_appears(start: Check, a: [Cell], b: [Cell], period: Int, end
 
   claim (after_cells(start, a, end) == after_cells(start, b, end)) == (end <= period)
 
-  if end > 0 {
-    difference_appears(start, a, b, period, end - 1)
-    mixing_loses_nothing(after_cells(start, a, end - 1), after_cells(start, b, end - 1), a[end - 1])
-  }
+  if end > 0 { difference_appears(start, a, b, period, end - 1) }
 }
 
 proof fn difference_stays(a: Check, b: Check, row: [Cell], end: Int) {
@@ -146,12 +137,5 @@ proof fn difference_stays(a: Check, b: Check, row: [Cell], end: Int) {
 
   claim (after_cells(a, row, end) == after_cells(b, row, end)) == (a == b)
 
-  if end > 0 {
-    difference_stays(a, b, row, end - 1)
-    mixing_loses_nothing(after_cells(a, row, end - 1), after_cells(b, row, end - 1), row[end - 1])
-  }
-}
-
-proof fn mixing_loses_nothing(a: Check, b: Check, cell: Cell) {
-  claim (after_cell(a, cell) == after_cell(b, cell)) == (a == b)
+  if end > 0 { difference_stays(a, b, row, end - 1) }
 }

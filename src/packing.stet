@@ -187,7 +187,6 @@ pub fn Reader.next_marks(edit self, size: Size) -> List<Bool> {
     }
   } by {
     ranking.number_is_in_range(digits_of(marks), tops)
-    prove tops == ones(marks)
     ranking.numbers_differ(digits, digits_of(marks), tops)
   }
 

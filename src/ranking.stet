@@ -171,7 +171,6 @@ pub fn digits_at(number: Nat, tops: [Digit]) -> List<Digit>? {
     if fits(digits, tops) and number_of(digits, tops) == number.value() { result == digits }
   } by {
     number_is_in_range(digits, tops)
-    never_falls(tops, digits.sum(), tops.sum())
     if result is some(found) { numbers_differ(found, digits, tops) }
   }
 
@@ -180,12 +179,10 @@ pub fn digits_at(number: Nat, tops: [Digit]) -> List<Digit>? {
   max_total = add_up(tops)
   var reach = min(64, max_total)
   loop {
-    invariant min(64, max_total) <= reach <= max_total
     decreases max_total - reach
 
     table = Table.of(tops, reach)
     if table.at_most.find_where(count => is_less(number, count)) is some(total) {
-      prove total <= reach and lists_up_to(tops, total - 1) <= number.value()
       position = minus(number, table.below(total))
       return read_digits(table, tops, total, position)
     }

@@ -7,10 +7,7 @@ pub fn list_comes_back(digits: [Digit], tops: [Digit]) -> Bool {
 
   claim result
 
-  proof number_is_in_range(digits, tops)
-  proof never_falls(tops, digits.sum(), tops.sum())
   found = digits_at(place_of(digits, tops).number(), tops) else return false
-  proof numbers_differ(found, digits, tops)
   found == digits
 }
 
@@ -158,6 +155,5 @@ pub proof fn every_total_is_reached(tops: [Digit], total: Int) {
     rest = max(total - tops[0], 0)
     every_total_is_reached(tops[1..], rest)
     never_falls(tops[1..], rest, total)
-    never_falls(tops[1..], total - tops[0] - 1, rest - 1)
   }
 }

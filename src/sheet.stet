@@ -76,7 +76,6 @@ fn parse_row(entry: Entry, periods: Size) -> List<Cell> {
     invariant row.size <= words.size and _rest.remaining() == words[row.size..]
     invariant every i in 0..row.size { says_cell(words[i], row[i]) }
 
-    prove row.size < words.size and word == words[row.size]
     cell = parse_cell(word)
       else fail entry.mistake("{word} isn't - or a count from 0 to {Int.max_value()}")
 
@@ -177,7 +176,6 @@ fn row_text(row: [Cell]) -> Text {
   proof if row.size > 0 { joined_words_are_read(words) }
   if is_absent_all_day(row) { return cells }
   sheep = "{total(row)}"
-  prove is_word(sheep)
   proof total_is_cut_off(cells, sheep)
   "{cells} = {sheep}"
 }
@@ -186,8 +184,6 @@ fn totals_line(by_period: [i128]) -> Text {
   claim is_comment(result)
 
   words = by_period.map(sheep => "{sheep}")
-  prove every word in words { is_word(word) }
-  proof if words.size > 0 { joined_words_are_read(words) }
   all = "{by_period.sum()}"
   prove is_word(all)
   "# total: {words.join(" ")} = {all}"

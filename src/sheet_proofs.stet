@@ -75,28 +75,6 @@ spec fn is_printed_line(line: [u8], name: [u8], row: [Cell]) -> Bool {
 
 spec fn joined_lines(lines: [[u8]]) -> [u8] { lines.flat_map(line => line + "\n") }
 
-proof fn words_split_at_space(left: [u8], right: [u8]) {
-  decreases left.size
-
-  claim (left + " " + right).word_list() == left.word_list() + right.word_list()
-
-  whole = left + " " + right
-  start = left.word_start(0)
-  if start < left.size {
-    end = left.word_end(start + 1)
-    prove whole.word_start(0) == start
-    prove whole.word_end(start + 1) == end
-    prove whole[end..] == left[end..] + " " + right
-    words_split_at_space(left[end..], right)
-  } else {
-    first = right.word_start(0)
-    prove whole.word_start(0) == left.size + 1 + first
-    if first < right.size {
-      prove whole.word_end(left.size + first + 2) == left.size + 1 + right.word_end(first + 1)
-    }
-  }
-}
-
 proof fn joined_words_are_read(words: [[u8]]) {
   require words.size > 0, every word in words { is_word(word) }
 
@@ -105,10 +83,7 @@ proof fn joined_words_are_read(words: [[u8]]) {
 
   last = words.size - 1
   prove words[last].word_list() == [words[last]]
-  if last > 0 {
-    joined_words_are_read(words[..last])
-    words_split_at_space(words[..last].join(" "), words[last])
-  }
+  if last > 0 { joined_words_are_read(words[..last]) }
 }
 
 proof fn total_is_cut_off(cells: [u8], sheep: [u8]) {
@@ -119,8 +94,6 @@ proof fn total_is_cut_off(cells: [u8], sheep: [u8]) {
   claim parts.1 is some(ending) and ending.trim() == sheep
 
   cut_join(cells + " ", '=', " " + sheep)
-  prove cells + " = " + sheep == cells + " " + ['='] + (" " + sheep)
-  words_split_at_space(cells, "")
   trimming_keeps(sheep)
 }
 
@@ -137,9 +110,6 @@ proof fn line_has_parts(name: [u8], value: [u8]) {
   claim is_kept(line) and line.has(':')
   claim label_of(line) == name and value_of(line) == value
 
-  cut_join(name, ':', " " + value)
-  prove name + ": " + value == name + [':'] + (" " + value)
-  trimming_keeps(name)
   trimming_keeps(value)
 }
 
@@ -151,7 +121,6 @@ proof fn joined_lines_are_split(lines: [[u8]]) {
   if lines.size > 0 {
     joined_lines_are_split(lines[1..])
     prove joined_lines(lines) == lines[0] + "\n" + joined_lines(lines[1..])
-    prove joined_lines(lines).find_or_end('\n') == lines[0].size
   }
 }
 
@@ -163,10 +132,6 @@ proof fn printed_lines_are_read(text: Str, lines: [[u8]], comment: [u8]) {
 
   all = lines + [comment]
   joined_lines_are_split(all)
-  prove text == all[0] + "\n" + joined_lines(all[1..])
-  prove not text.starts_with("\u{feff}")
-  prove text.lines() == all
-  prove text.trim_prefix("\u{feff}") == text
   only_comment_is_dropped(lines, comment)
 }
 
@@ -175,7 +140,6 @@ proof fn only_comment_is_dropped(lines: [[u8]], comment: [u8]) {
 
   claim entries.without_comments(lines + [comment]) == lines
 
-  trimming_keeps(comment)
   no_line_is_dropped(lines)
 }
 
@@ -197,6 +161,4 @@ proof fn printed_lines_say_sheet(sheet: Sheet, lines: [[u8]], agreement: Agreeme
   }
 
   claim sheet.is_written_in(lines, agreement)
-
-  prove every i, line in lines { shearer_on(line, agreement) == i }
 }

@@ -71,42 +71,19 @@ pub fn unpack(take reader: Reader, forecast: Forecast) -> Sheet {
   claim if succeeds { forecast.fits(result) }
 
   spec start = reader
-  prove every sent: Sheet {
-    if forecast.fits(sent) {
-      working(sent.rows, away_marks(sent)).size == working(forecast.rows, away_marks(sent)).size
-    }
-  } by {
-    sizes_agree(sent, forecast)
-  }
-
   away = differences(reader.next_marks(forecast.away.size), forecast.away)
   prove every sent: Sheet {
     if has_sheet(start, sent, forecast) { away == away_marks(sent) }
   }
 
-  cell_count = forecast.windows_of_workers(away).size
-  prove cell_count == working(forecast.rows, away).size
-  prove every sent: Sheet {
-    if has_sheet(start, sent, forecast) {
-      absence_marks(working(sent.rows, away)).size == cell_count
-        and reader.unread()
-          == with_marks(absence_marks(working(sent.rows, away)), at_work_number(sent, forecast))
-    }
-  }
-
-  absent = reader.next_marks(cell_count)
-  prove absent.size == working(forecast.rows, away).size
+  absent = reader.next_marks(forecast.windows_of_workers(away).size)
   prove every sent: Sheet {
     if has_sheet(start, sent, forecast) { absent == absence_marks(working(sent.rows, away)) }
-  } by {
-    sizes_agree(sent, forecast)
   }
 
   counts = unpack_counts(reader, forecast.windows_at_work(away, absent))
   prove every sent: Sheet {
     if has_sheet(start, sent, forecast) { counts == counts_in(working(sent.rows, away)) }
-  } by {
-    sizes_agree(sent, forecast)
   }
 
   var rows = forecast.rows.map(row => List.filled(row.size, Cell.absent))
@@ -125,7 +102,6 @@ pub fn unpack(take reader: Reader, forecast: Forecast) -> Sheet {
     if is_away { continue }
     proof row_is_in_place(at, away.size, forecast.rows, away)
     spec first = cells_read
-    spec earlier = rows
     prove every sent: Sheet {
       if has_sheet(start, sent, forecast) {
         has_row_at(working(sent.rows, away), sent.rows[at], first)
@@ -136,8 +112,6 @@ pub fn unpack(take reader: Reader, forecast: Forecast) -> Sheet {
     }
 
     for period, edit cell in rows[at] {
-      invariant rows.size == earlier.size and rows[at].size == earlier[at].size
-      invariant every i in 0..rows.size { i == at or rows[i] == earlier[i] }
       invariant cells_read == first + period and counts_read == unmarked_before(cells_read, absent)
       invariant every i in period..rows[at].size { rows[at][i] is :absent }
       invariant every sent: Sheet {
@@ -279,8 +253,6 @@ fn unmarked<T: Copy>(items: [T], marks: [Bool]) -> List<T> {
 
   var kept = List<T>()
   for at, item in items {
-    invariant identical(kept, kept_before(at, items, marks))
-
     if not marks[at] { kept.push(item) }
   }
 

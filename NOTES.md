@@ -10,6 +10,10 @@
 - **Is a check worth a few characters?** The spec asks for the shortest message, but also for exact
   counts, and nearly every number is some sheet's position. So each message spends about two
   characters on a check, and two more if it relies on yesterday's sheet.
+- **Is the check of yesterday's sheet worth a new format?** It can't tell an absence from a count of
+  8,190, or two counts that are 8,191 apart. If the two ends' sheets differ only like that, rule 6
+  fails, and an absent shearer can be shown as present. Any check this short has such pairs, and a
+  different one would break the copies that are in use, so it's kept.
 
 ## Rules that must always hold
 1. The office reads exactly the counts that the crew wrote down.
@@ -19,6 +23,7 @@
 5. I get the shorter of the two kinds of message, in the permitted characters and length.
 6. A mistyped message, or the wrong agreement or yesterday's sheet, gets me a refusal and not
    someone's wrong pay.
+7. A message means the same to every copy of the program, old or new.
 
 ## Other rules
 - If both kinds of message are the same length, absolute counts are sent, since they need no other sheet.

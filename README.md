@@ -63,20 +63,37 @@ with the cube of the number of counts, so 800 of them take 8 s, and 1,600 nearly
 
 ## How sure it is
 
-**Proved,** for calls that return:
-- Every list of digits comes back from its number, and no number is skipped.
-- A count that isn't escaped comes back from its digit, and a number comes back from its characters.
-- A message has only permitted characters, and is the shorter of the two kinds. It's refused as too
-  long exactly when neither kind fits the agreed length.
-- Without `--arrived`, `encode` neither reads nor uses yesterday's sheet.
+**Proved,** for every agreement and sheet:
+- **The round trip.** A whole sheet comes back exactly from either kind of message, with its absences
+  and with escaped counts up to 2^63 - 1. For changes, both ends need the same sheet for yesterday
+  ([message_proofs.stet](src/message_proofs.stet)).
+- **A sheet's text.** A text is accepted exactly when it has one good line for each shearer and no
+  others, apart from comments and blank lines. Each cell is then the count or the `-` that's written
+  there. A printed sheet is such a text, and has the same cells
+  ([sheet_proofs.stet](src/sheet_proofs.stet)).
+- **What's printed.** `encode` prints the message for the sheet that it read, and `decode` prints
+  only the sheet that it decoded.
+- **The choice of message.** It has only permitted characters, and is the shorter of the two kinds.
+  It's refused exactly when neither kind fits the agreed length. The numbering of the lists of digits
+  skips no number.
+- **Yesterday's sheet.** Without `--arrived`, `encode` neither reads nor uses it. `decode` reads
+  absolute counts alike with any sheet for yesterday or none. It refuses changes if it has none, or
+  if its sheet differs from the crew's in one cell, unless either has 8,190 or more in that cell.
+- **Slips.** In any alphabet, `decode` refuses a message of either kind with one wrong character, two
+  neighbors swapped or the last character missing.
+- **No crashes.** No file or message makes either command panic, and the coder always finishes. That
+  leaves out running out of memory or stack, and sheets of over 2^40 cells. It doesn't limit the time.
 
-**Checked on every run:** `encode` decodes its own message, and prints it only if every count and
-every absence comes back exactly.
+**Checked on every run:** `encode` also decodes its own message before printing it. That check is
+proved to pass.
 
 **Only tested:**
-- That this check always passes, for absences and for escaped counts up to 2^63 - 1, and that nothing
-  else panics.
-- Reading the two files, and printing a sheet with its totals.
-- That `decode` refuses a message with one wrong character or two neighbors swapped, and a
-  yesterday's sheet with one count slightly different. Other damage, or another agreement or sheet,
-  gets past its check about once in 8,191 times. The checks are no defense against forgery.
+- That different copies of the program agree. The proofs are about one copy, and could hold for another
+  format too. [pinned.tests](src/pinned.tests) has 29 messages that must never change, and
+  [format.py](test/format.py) compares both commands with a separate model, on 300 agreements.
+- Reading the agreement's settings and limits, and the figures on a printed sheet's `# total` line.
+- The command line, passing on the `--yesterday` sheet that it names, reading files, dropping the
+  white space from a message, and the exit codes.
+- That other damage, another agreement or any other sheet for yesterday is refused. That includes a
+  character that's lost or turned into a space. These get past the check about once in 8,191 times,
+  and the checks are no defense against forgery.

@@ -127,6 +127,8 @@ fn decode(agreed: Agreement, given: Text?, options: Decode) {
 }
 
 fn run(command: Command) {
+  claim never uses Stdout except [print]
+
   // The sum is a printed sheet's grand total, which would take over 2^64 cells to overflow.
   claim never panics except [ranking.too_many_digits, prelude.Slice.sum, "deep recursion"]
 

@@ -46,6 +46,24 @@ test "a sheet goes out as a message, and comes back" with scenarios {
   })
 }
 
+test "what mail programs and editors add to a message unseen is ignored" with scenarios {
+  with_tool(() => {
+    // All of Unicode's white space.
+    spaces = "\t\n\u{b}\u{c}\r \u{85}\u{a0}\u{1680}\u{2028}\u{2029}\u{202f}\u{205f}\u{3000}"
+      + "\u{2000}\u{2001}\u{2002}\u{2003}\u{2004}\u{2005}\u{2006}\u{2007}\u{2008}\u{2009}\u{200a}"
+
+    // A byte-order mark, a zero-width space, a soft hyphen and marks of the writing's direction.
+    invisible = "\u{feff}\u{200b}\u{ad}\u{200e}\u{202a}\u{202c}"
+
+    received = CommandResult { stdout: tuesday_printed }
+    for added in (spaces + invisible).char_list() {
+      pasted = "{added}{tuesday_by_counts[..9]}{added}{tuesday_by_counts[9..]}{added}"
+      expect run_command("decode crew '{pasted}'") == received
+      expect run_command("decode crew", input: pasted) == received
+    }
+  })
+}
+
 test "yesterday's sheet is used only with --arrived" with scenarios {
   with_tool(() => {
     expect run_command("encode crew tuesday --yesterday monday --arrived")

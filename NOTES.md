@@ -34,7 +34,8 @@
   byte-order mark.
 - The order of the shearers is part of the agreement. Its comments and its length don't change what a
   message means, but `decode` refuses a message that's longer than its own copy allows.
-- White space in a message is ignored. Upper and lower case are different characters.
+- White space in a message is ignored, and so are invisible characters such as a byte-order mark.
+  Upper and lower case are different characters.
 - `--yesterday` without `--arrived` gives absolute counts and a note. `--arrived` alone is an error.
 - A message carries no date, and the program saves nothing.
 - A shearer who was absent all day is printed with no total.

@@ -2,6 +2,7 @@
 import cli
 import io
 import system
+import unicode
 import ./agreement { Agreement }
 import ./entries { Mistake }
 import ./message { Refusal, TooLong }
@@ -68,6 +69,18 @@ fn read_yesterday(file: cli.File?, agreed: Agreement) -> Sheet? {
   read_sheet((try file).path(), agreed)
 }
 
+// An alphabet has only visible characters, so any others were added on the way, and are dropped.
+fn read_message(given: Text?) -> Text {
+  var visible = ""
+  for character in (given else read_text(none)).chars {
+    if not character.is_space() and not unicode.is_default_ignorable(character) {
+      visible.push_char(character)
+    }
+  }
+
+  visible
+}
+
 fn print(text: [u8]) {
   claim if succeeds { io.printed() == text }
 
@@ -116,9 +129,7 @@ fn decode(agreed: Agreement, given: Text?, options: Decode) {
   }
 
   yesterday = read_yesterday(options.yesterday, agreed)
-
-  // No alphabet has white space, so any that's here was added on the way.
-  text = (given else read_text(none)).words().list().join("")
+  text = read_message(given)
   today = message.decode(text, agreed, yesterday) catch Refusal(refusal) {
     fail Stop { exit_code: exit_refused, reason: refusal.reason }
   }

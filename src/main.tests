@@ -112,6 +112,14 @@ test "a message that can't be sent or trusted exits with 1, and prints no counts
   })
 }
 
+test "a message that was garbled into something other than UTF-8 exits with 1" with scenarios {
+  with_tool(() => {
+    garbled = concat([tuesday_by_counts[..9], [u8(0xe9)], tuesday_by_counts[10..]])
+    expect run_command("decode crew", input: garbled)
+      == stopped(1, "the message has a character that isn't in the agreed alphabet")
+  })
+}
+
 test "a mistake in a file exits with 2, and says where it is" with scenarios {
   with_tool(() => {
     expect run_command("encode crew friday") == stopped(2, "friday: no such file or folder")

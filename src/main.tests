@@ -1,4 +1,5 @@
 // These tests run the real main on a simulated machine.
+import shlex
 import server/scenarios { CommandResult, run_command, start_command, write_file }
 
 const agreement_text: [u8] = embed "../demo/agreement.txt"
@@ -117,6 +118,20 @@ test "a message that was garbled into something other than UTF-8 exits with 1" w
     garbled = concat([tuesday_by_counts[..9], [u8(0xe9)], tuesday_by_counts[10..]])
     expect run_command("decode crew", input: garbled)
       == stopped(1, "the message has a character that isn't in the agreed alphabet")
+  })
+}
+
+test "any damage gets the same answer on standard input as in an argument" (noise: List<u8>)
+    with scenarios {
+  with_tool(() => {
+    garbled = concat([tuesday_by_counts[..9], noise, tuesday_by_counts[10..]])
+    piped = run_command("decode crew", input: garbled)
+
+    // It's read or refused, and never blamed on the office's files. An argument can't hold a NUL.
+    expect piped.exit_code == if piped.stdout.is_empty() { exit_refused } else { 0 }
+    if not noise.has(0) {
+      expect run_command(shlex.join(["decode", "crew", system.decode_file_name(garbled)])) == piped
+    }
   })
 }
 

@@ -36,12 +36,14 @@ const exit_refused = 1
 const exit_bad_input = 2
 const exit_output_lost = 3
 
-fn read_text(path: Path?) -> Text {
-  bytes = io.reader_or_stdin(path).read_all() catch e {
+fn read_bytes(path: Path?) -> List<u8> {
+  io.reader_or_stdin(path).read_all() catch e {
     fail Stop { exit_code: exit_bad_input, reason: e.unquoted() }
   }
+}
 
-  bytes.into_text() else fail bad_file(path, "it isn't UTF-8 text")
+fn read_text(path: Path?) -> Text {
+  read_bytes(path).into_text() else fail bad_file(path, "it isn't UTF-8 text")
 }
 
 fn bad_file(path: Path?, problem: Str) -> Stop {
@@ -71,8 +73,10 @@ fn read_yesterday(file: cli.File?, agreed: Agreement) -> Sheet? {
 
 // An alphabet has only visible characters, so any others were added on the way, and are dropped.
 fn read_message(given: Text?) -> Text {
+  // A byte that isn't UTF-8 is damage. It becomes U+FFFD, which no alphabet has.
+  received = given else read_bytes(none).utf8_lossy()
   var visible = ""
-  for character in (given else read_text(none)).chars {
+  for character in received.chars {
     if not character.is_space() and not unicode.is_default_ignorable(character) {
       visible.push_char(character)
     }

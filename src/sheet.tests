@@ -26,6 +26,12 @@ test "the totals of the largest counts don't overflow" {
   expect text.ends_with("18446744073709551614 18446744073709551614 = 36893488147419103228\n")
 }
 
+test "a total may be padded with zeros, as a count may" {
+  expect parse("Mary Ann: 045 050 = 095\nBill: 00 00 = 00", crew())
+    == Sheet { rows: [[:sheared(45), :sheared(50)], [:sheared(0), :sheared(0)]] }
+  expect mistake_in("Bill: 01 02 = 030") == "line 1: the counts add up to 3, not 030"
+}
+
 test "nothing that's missing or doubtful is guessed" {
   expect mistake_in("Bill: 1 2")
     == "there's no line for Mary Ann. Write - for each period of absence"

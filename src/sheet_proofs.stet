@@ -42,7 +42,14 @@ spec fn says_row(text: [u8], row: [Cell]) -> Bool {
   words = cells.word_list()
   words.size == row.size
     and (every i, cell in row { says_cell(words[i], cell) })
-    and if ending is some(written) { written.trim() == signed_decimal(sheep_in(row)) } else { true }
+    and if ending is some(written) { says_number(written.trim(), sheep_in(row)) } else { true }
+}
+
+// It's all digits, and they have this value.
+spec fn says_number(word: [u8], number: Int) -> Bool {
+  word.size > 0
+    and (every byte in word { byte is '0'..='9' })
+    and value_of_digits(word, 10) == number
 }
 
 spec fn says_cell(word: [u8], cell: Cell) -> Bool {

@@ -90,11 +90,27 @@ fn parse_row(entry: Entry, periods: Size) -> List<Cell> {
     fail entry.mistake("expected {periods.with_noun("period", "periods")}, but found {row.size}")
   }
 
-  if written_total is some(written) and written.trim() != "{total(row)}" {
+  if written_total is some(written) and not is_total_of(written.trim(), row) {
     fail entry.mistake("the counts add up to {total(row)}, not {written.trim()}")
   }
 
   row
+}
+
+// It compares a digit at a time, since a total may be too large for `parse_digits`.
+fn is_total_of(word: Str, row: [Cell]) -> Bool {
+  claim result == says_number(word, sheep_in(row))
+
+  var rest = total(row)
+  for at in reverse 0..word.size {
+    invariant are_digits_of(word.bytes[..at], rest) == are_digits_of(word, sheep_in(row))
+
+    digit = word[at].to_digit(10) else return false
+    if rest % 10 != digit { return false }
+    rest /= 10
+  }
+
+  rest == 0 and not word.is_empty()
 }
 
 fn parse_cell(word: Str) -> Cell? {

@@ -30,6 +30,9 @@ test "a total may be padded with zeros, as a count may" {
   expect parse("Mary Ann: 045 050 = 095\nBill: 00 00 = 00", crew())
     == Sheet { rows: [[:sheared(45), :sheared(50)], [:sheared(0), :sheared(0)]] }
   expect mistake_in("Bill: 01 02 = 030") == "line 1: the counts add up to 3, not 030"
+
+  written = each("", "1", "0", "110", "+10", "1 0", "x10")
+  expect mistake_in("Bill: 4 6 ={written}") == "line 1: the counts add up to 10, not {written}"
 }
 
 test "nothing that's missing or doubtful is guessed" {

@@ -45,11 +45,12 @@ spec fn says_row(text: [u8], row: [Cell]) -> Bool {
     and if ending is some(written) { says_number(written.trim(), sheep_in(row)) } else { true }
 }
 
-// It's all digits, and they have this value.
 spec fn says_number(word: [u8], number: Int) -> Bool {
-  word.size > 0
-    and (every byte in word { byte is '0'..='9' })
-    and value_of_digits(word, 10) == number
+  word.size > 0 and are_digits_of(word, number)
+}
+
+spec fn are_digits_of(digits: [u8], number: Int) -> Bool {
+  (every byte in digits { byte is '0'..='9' }) and value_of_digits(digits, 10) == number
 }
 
 spec fn says_cell(word: [u8], cell: Cell) -> Bool {

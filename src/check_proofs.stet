@@ -68,7 +68,7 @@ proof fn product_is_no_multiple(factor: Int, number: Int) {
   claim not is_multiple(factor * number)
 
   if factor > 1 {
-    // This is where the radix has to be prime.
+    // This is where the radix has to be prime. Each factor is tried in turn.
     prove radix % factor != 0 by { cases factor }
     product_is_no_multiple(radix % factor, number)
   }

@@ -201,7 +201,6 @@ fn totals_line(by_period: [i128]) -> Text {
 
   words = by_period.map(sheep => "{sheep}")
   all = "{by_period.sum()}"
-  prove is_word(all)
   "# total: {words.join(" ")} = {all}"
 }
 

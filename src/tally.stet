@@ -89,6 +89,7 @@ pub fn unpack(take reader: Reader, forecast: Forecast) -> Sheet {
   var rows = forecast.rows.map(row => List.filled(row.size, Cell.absent))
   var cells_read = 0, counts_read = 0
   for at, is_away in away {
+    // Cells are filled in where they stand, so the sheet keeps the forecast's shape.
     invariant same_shape(rows, forecast.rows)
     invariant cells_read == working_before(at, forecast.rows, away).size
     invariant cells_read <= absent.size and counts_read == unmarked_before(cells_read, absent)

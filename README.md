@@ -45,10 +45,13 @@ that starts with `#` is a comment.
 | `shearer: Aroha 35..70` | One for each shearer, with the limits on a period's count, within 0..999 |
 | `change: 5` | How far a count is expected to be from the same period's yesterday, up to 999 |
 | `length: 160` | The most characters in a message. It's 160 if this is left out |
-| `alphabet: 0123456789` | The permitted characters, which are visible ASCII. The default is 0-9, A-Z and a-z |
+| `alphabet: 0123456789` | Each permitted character, in visible ASCII, with no ranges. The default is the 62 digits and letters |
 
 A count or a change outside its limits is escaped, which costs a character or two unless it's far
 out. So tight limits that are sometimes broken can do better than generous ones.
+
+**Avoid an alphabet of 2, 4, 8, 16, 32 or 64 characters,** since the check misses more damage in those
+(see the end of this page).
 
 ## How it works
 
@@ -58,8 +61,9 @@ their position among those with that total ([ranking.stet](src/ranking.stet)). S
 yesterday has a small number. Absences, escapes and checks are packed into the same long integer
 ([tally.stet](src/tally.stet), [message.stet](src/message.stet)), which is written in the alphabet.
 
-A sheet that fills 160 characters takes about 0.2 s, or a second with limits of 0..999. The time grows
-with the cube of the number of counts, so 800 of them take 8 s, and 1,600 nearly two minutes.
+Absolute counts that fill 160 characters take about 0.2 s, or a second with limits of 0..999. The time
+grows with the cube of the number of counts, so 800 of them take 10 to 30 s, and 1,600 well over a
+minute. `encode` takes that long even if it then sends changes, or finds the message too long.
 
 ## How sure it is
 
@@ -77,8 +81,9 @@ with the cube of the number of counts, so 800 of them take 8 s, and 1,600 nearly
   It's refused exactly when neither kind fits the agreed length. The numbering of the lists of digits
   skips no number.
 - **Yesterday's sheet.** Without `--arrived`, `encode` neither reads nor uses it. `decode` reads
-  absolute counts alike with any sheet for yesterday or none. It refuses changes if it has none, or
-  if its sheet differs from the crew's in one cell, unless either has 8,190 or more in that cell.
+  absolute counts alike with no sheet for yesterday, or any that fits the agreement. It refuses changes
+  if it has none, or if its sheet differs from the crew's in one cell, unless either has 8,190 or more
+  in that cell.
 - **Slips.** In any alphabet, `decode` refuses a message of either kind with one wrong character, two
   neighbors swapped or the last character missing.
 - **No crashes.** No file or message makes either command panic, and the coder always finishes. That
@@ -91,9 +96,18 @@ proved to pass.
 - That different copies of the program agree. The proofs are about one copy, and could hold for another
   format too. [pinned.tests](src/pinned.tests) has 29 messages that must never change, and
   [format.py](test/format.py) compares both commands with a separate model, on 300 agreements.
+- That messages are short, and not just the shorter of the two kinds.
 - Reading the agreement's settings and limits, and the figures on a printed sheet's `# total` line.
 - The command line, passing on the `--yesterday` sheet that it names, reading files, dropping the
-  white space from a message, and the exit codes.
-- That other damage, another agreement or any other sheet for yesterday is refused. That includes a
-  character that's lost or turned into a space. These get past the check about once in 8,191 times,
-  and the checks are no defense against forgery.
+  white space and invisible characters from a message, and the exit codes.
+
+**Usually refused, but not always:** other damage, another agreement or any other sheet for yesterday.
+That includes a character that's lost or turned into a space. What gets past the check is printed as a
+wrong sheet, with no warning, and the check is no defense against forgery.
+
+Random damage gets past about once in 8,191 times. Two wrong characters do so far more often with some
+sizes of alphabet, above all powers of two. This is what 20,000 tries of each gave on Tuesday's sheet:
+
+| Characters in the alphabet | 2 | 10 | 16 | 32 | 62 (the default) | 64 | 90 |
+|-|-|-|-|-|-|-|-|
+| Wrong sheets printed | 150 | 0 | 48 | 24 | 0 | 13 | 5 |

@@ -29,6 +29,12 @@ test "a message may fill the agreed length, but not pass it" {
   expect decode(text, short, none) fails Refusal.too_long
 }
 
+test "a wrong character of several bytes doesn't make a message too long" {
+  text = encode(typical(), small_crew(), none)
+  exact = Agreement { ..small_crew(), max_length: text.size }
+  expect decode(concat([each("é", "\u{fffd}"), text[1..]]), exact, none) fails Refusal.bad_character
+}
+
 test "every wrong character and every swap of neighbors is caught" {
   crew = small_crew()
   text = encode(typical(), crew, none)

@@ -118,7 +118,12 @@ pub fn decode(text: [u8], agreement: Agreement, yesterday: Sheet?) -> Sheet {
       and yesterday is some(given)
       and check.of_sheet(given) != base_check(text, agreement))
 
-  if text.size > agreement.max_length { fail Refusal.too_long }
+  if text.size > agreement.max_length {
+    // The size is in bytes, and a character from outside the alphabet may take several.
+    is_in_alphabet = text.all(byte => agreement.alphabet.characters.has(byte))
+    fail if is_in_alphabet { Refusal.too_long } else { Refusal.bad_character }
+  }
+
   raised = agreement.alphabet.read(text) else fail Refusal.bad_character
   number = raised.checked_sub(Nat.from_u64(1)) else fail Refusal.empty
 

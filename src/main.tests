@@ -34,6 +34,28 @@ fn stopped(exit_code: u8, reason: Str) -> CommandResult {
   CommandResult { exit_code, stderr: "tally: {reason}\n" }
 }
 
+fn agree_on_alphabet(characters: Str) {
+  write_file("crew", concat([agreement_text, "alphabet: {characters}\n"]))
+}
+
+// The alphabet has the first `size` of the digits, the letters and the other visible characters.
+fn alphabet_of_size(size: Size) -> Text {
+  all = "0123456789ABCDEFGHIJKLMNOPQRSTUVWXYZabcdefghijklmnopqrstuvwxyz"
+    + "!\"#$%&'()*+,-./:;<=>?@[\\]^_`\{|}~"
+  all[..size]
+}
+
+fn refused_as_weak(size: Int, suggested: Int) -> CommandResult {
+  stopped(
+    2,
+    "an alphabet of {size} characters lets too many typos through. Agree on one with {suggested}",
+  )
+}
+
+fn warning_for(size: Int) -> Text {
+  "tally: warning: an alphabet of {size} characters is weak, so a typo may have got through\n"
+}
+
 test "a sheet goes out as a message, and comes back" with scenarios {
   with_tool(() => {
     sent = CommandResult { stdout: "{tuesday_by_counts}\n" }
@@ -132,6 +154,42 @@ test "any damage gets the same answer on standard input as in an argument" (nois
     if not noise.has(0) {
       expect run_command(shlex.join(["decode", "crew", system.decode_file_name(garbled)])) == piped
     }
+  })
+}
+
+test "no message is written in a weak alphabet" with scenarios {
+  with_tool(() => {
+    agree_on_alphabet("0123456789ABCDEF")
+    expect run_command("encode crew tuesday") == refused_as_weak(16, 15)
+
+    agree_on_alphabet(alphabet_of_size(91))
+    expect run_command("encode crew - --yesterday monday --arrived", input: tuesday_printed)
+      == refused_as_weak(91, 89)
+
+    agree_on_alphabet("0123456789ABCDEFGHJKMNPQRSTVWXY")
+    expect run_command("encode crew tuesday")
+      == CommandResult { stdout: "MAD77RFTEYDAG52SVRKQ89506E4\n" }
+  })
+}
+
+test "an old copy's message in a weak alphabet is read, with a warning" with scenarios {
+  with_tool(() => {
+    agree_on_alphabet("0123456789ABCDEF")
+    expect run_command("decode crew 9688B344147A4DEDCDF66E15CEB29FD88")
+      == CommandResult { stdout: tuesday_printed, stderr: warning_for(16) }
+
+    // These two typos cancel out, and make it another sheet's true message.
+    mistyped = run_command("decode crew 9688B344107A4DEDCDF66E55CEB29FD88")
+    expect mistyped.exit_code == 0 and mistyped.stdout.lines()[0].ends_with(" = 192")
+    expect mistyped.stderr == warning_for(16)
+
+    // Either one alone is refused, and there's then no sheet to warn of.
+    expect run_command("decode crew 9688B344107A4DEDCDF66E15CEB29FD88")
+      == stopped(1, "the message is damaged, or was written under a different agreement")
+
+    agree_on_alphabet("0123456789ABCDEFGHJKMNPQRSTVWXYZ")
+    expect run_command("decode crew --yesterday monday", input: "6V86SXF9GSXNC6DVNN92\n")
+      == CommandResult { stdout: tuesday_printed, stderr: warning_for(32) }
   })
 }
 

@@ -26,6 +26,11 @@ pub fn letters_and_digits() -> Alphabet {
   }
 }
 
+// In these sizes, two wrong characters often cancel out in the message's check.
+fn is_weak_size(size: Int) -> Bool { size is 2 | 4 | 6 | 8 | 16 | 32 | 64 | 90 | 91 }
+
+pub fn Alphabet.is_weak(self) -> Bool { is_weak_size(@characters.size) }
+
 // The lowest digit comes first.
 pub fn Alphabet.write(self, number: Nat) -> List<u8> {
   claim never panics except ["deep recursion"]

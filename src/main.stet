@@ -36,6 +36,16 @@ const exit_refused = 1
 const exit_bad_input = 2
 const exit_output_lost = 3
 
+// No command writes a message in a weak alphabet.
+claim before message.encode(_, used, _) { not used.alphabet.is_weak() }
+
+// Once a command has read a message in one, it prints nothing until it has warned of that.
+claim before print(_) {
+  every message.decode(_, used, _) returned _ {
+    not used.alphabet.is_weak() or any io.print_error(line) returned _ { line.contains("alphabet") }
+  }
+}
+
 fn read_bytes(path: Path?) -> List<u8> {
   io.reader_or_stdin(path).read_all() catch e {
     fail Stop { exit_code: exit_bad_input, reason: e.unquoted() }

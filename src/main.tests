@@ -1,6 +1,6 @@
 // These tests run the real main on a simulated machine.
 import shlex
-import server/scenarios { CommandResult, run_command, start_command, write_file }
+import server/scenarios { CommandResult, read_file, run_command, start_command, write_file }
 
 const agreement_text: [u8] = embed "../demo/agreement.txt"
 const monday_text: [u8] = embed "../demo/monday.txt"
@@ -190,6 +190,45 @@ test "an old copy's message in a weak alphabet is read, with a warning" with sce
     agree_on_alphabet("0123456789ABCDEFGHJKMNPQRSTVWXYZ")
     expect run_command("decode crew --yesterday monday", input: "6V86SXF9GSXNC6DVNN92\n")
       == CommandResult { stdout: tuesday_printed, stderr: warning_for(32) }
+  })
+}
+
+// Each weak size, with the size that's suggested in its place.
+const weak_sizes =
+  Map.of_pairs([(2, 3), (4, 3), (6, 5), (8, 7), (16, 15), (32, 31), (64, 63), (90, 89), (91, 89)])
+
+test "just the weak sizes are refused and warned of, in both kinds of message" with scenarios {
+  with_tool(() => {
+    for size in 2..=94 {
+      agree_on_alphabet(alphabet_of_size(size))
+      agreed = agreement.parse(read_file("crew") else panic("it was just written"))
+      monday = sheet.parse(monday_text.utf8_lossy(), agreed)
+      tuesday = sheet.parse(tuesday_printed, agreed)
+
+      for (options, base) in [("", none), ("--yesterday monday --arrived", some(monday))] {
+        text = message.encode(tuesday, agreed, base).utf8_lossy()
+        sent = run_command("encode crew tuesday {options}")
+        received = run_command("decode crew --yesterday monday", input: text)
+        if weak_sizes.get(size) is some(suggested) {
+          expect sent == refused_as_weak(size, suggested)
+          expect received == CommandResult { stdout: tuesday_printed, stderr: warning_for(size) }
+        } else {
+          expect sent == CommandResult { stdout: "{text}\n" }
+          expect received == CommandResult { stdout: tuesday_printed }
+        }
+      }
+    }
+  })
+}
+
+test "a weak alphabet is refused whatever the sheet and options" with scenarios {
+  with_tool(() => {
+    write_file("short", agreement_text.replace("length: 160", "length: 1\nalphabet: 01"))
+    for today in ["tuesday", "missing", "crew", "-"] {
+      for options in ["", "--yesterday monday", "--yesterday missing --arrived"] {
+        expect run_command("encode short {today} {options}") == refused_as_weak(2, 3)
+      }
+    }
   })
 }
 

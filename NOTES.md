@@ -1,12 +1,6 @@
 # Notes
 
 ## Open questions
-- **Is a better check for alphabets of 2, 4, 8, 16, 32 or 64 characters worth a new format?** The check
-  is a remainder by 8,191, which is 2^13 - 1, so in these alphabets two wrong characters often cancel
-  out, and rule 6 fails. Add `alphabet: 0123456789ABCDEF` to the demo's agreement, and Tuesday is
-  `9688B344147A4DEDCDF66E15CEB29FD88`. But `9688B344107A4DEDCDF66E55CEB29FD88` is accepted too, and
-  gives Aroha 192 sheep for 221. It's the true message for that other sheet, so refusing it would break
-  rule 7, as would refusing these alphabets. For now README.md advises against them.
 - **Which totals, and how does the receiver learn them?** The spec doesn't say. Here nothing travels
   apart from the message. Sheets are numbered by their day's total, and then by their position among
   the sheets with that total, so one number carries both. Each shearer's and each period's total
@@ -31,9 +25,15 @@
 3. A count outside the agreed limits arrives as it was written, and is never clipped.
 4. Yesterday's sheet is used only if I confirm that it arrived.
 5. I get the shorter of the two kinds of message, in the permitted characters and length.
-6. A mistyped message, or the wrong agreement or yesterday's sheet, gets me a refusal and not
-   someone's wrong pay.
-7. A message means the same to every copy of the program, old or new.
+6. A message is always refused if one character is changed to another visible one, two neighbors are
+   swapped or the last character is missing. So are changes from yesterday, if my sheet for yesterday
+   differs from the crew's in one cell, where neither has 8,190 or more. Other damage, or the wrong
+   agreement or yesterday's sheet, is usually refused.
+7. A message means the same to every copy of the program that accepts the agreement, old or new.
+8. I'm never given a message in a weak alphabet, and never shown a sheet from one without a warning.
+   Refusing to write in one breaks neither rule 5 nor rule 7.
+9. Under any agreement that's accepted, a message from an old copy reads exactly as it did. Unless the
+   alphabet is weak, I also get the same message as an old copy would give.
 
 ## Other rules
 - If both kinds of message are the same length, absolute counts are sent, since they need no other sheet.
@@ -47,6 +47,10 @@
 - White space in a message is ignored, and so are invisible characters such as a byte-order mark.
   Upper and lower case are different characters.
 - `--yesterday` without `--arrived` gives absolute counts and a note. `--arrived` alone is an error.
+- `encode` refuses a weak alphabet before it reads any sheet. A mistake in the command line or in the
+  agreement is reported first.
+- The warning of a weak alphabet comes before the sheet, and not with a refusal. If standard error
+  can't be written, the sheet is still printed.
 - A message carries no date, and the program saves nothing.
 - A count or a total may have leading zeros.
 - `decode` stops at a `--yesterday` sheet that's missing or doesn't fit the agreement, even if the

@@ -50,8 +50,10 @@ that starts with `#` is a comment.
 A count or a change outside its limits is escaped, which costs a character or two unless it's far
 out. So tight limits that are sometimes broken can do better than generous ones.
 
-**Avoid an alphabet of 2, 4, 8, 16, 32 or 64 characters,** since the check misses more damage in those
-(see the end of this page).
+**An alphabet of 2, 4, 6, 8, 16, 32, 64, 90 or 91 characters is weak,** since the check misses too many
+typos in it (see the end of this page). `encode` refuses it with exit code 2, and names the nearest
+smaller size that isn't weak, or 3 in place of 2. `decode` still reads an old copy's messages in it, but
+warns on standard error that a typo may have got through.
 
 ## How it works
 
@@ -78,8 +80,10 @@ minute. `encode` takes that long even if it then sends changes, or finds the mes
 - **What's printed.** `encode` prints the message for the sheet that it read, and `decode` prints
   only the sheet that it decoded.
 - **The choice of message.** It has only permitted characters, and is the shorter of the two kinds.
-  It's refused exactly when neither kind fits the agreed length. The numbering of the lists of digits
-  skips no number.
+  Unless the alphabet is weak, it's refused exactly when neither kind fits the agreed length. The
+  numbering of the lists of digits skips no number.
+- **Weak alphabets.** `encode` prints no message in one, and `decode` prints no sheet from one until it
+  has written to standard error about the alphabet.
 - **Yesterday's sheet.** Without `--arrived`, `encode` neither reads nor uses it. `decode` reads
   absolute counts alike with no sheet for yesterday, or any that fits the agreement. It refuses changes
   if it has none, or if its sheet differs from the crew's in one cell, unless either has 8,190 or more
@@ -96,6 +100,8 @@ proved to pass.
 - That different copies of the program agree. The proofs are about one copy, and could hold for another
   format too. [pinned.tests](src/pinned.tests) has 29 messages that must never change, and
   [format.py](test/format.py) compares both commands with a separate model, on 300 agreements.
+- Which sizes are weak, what the error and the warning say, and that other sizes get neither. All 93
+  sizes are tried.
 - That messages are short, and not just the shorter of the two kinds.
 - Reading the agreement's settings and limits, and the figures on a printed sheet's `# total` line.
 - The command line, passing on the `--yesterday` sheet that it names, reading files, dropping the
@@ -103,11 +109,16 @@ proved to pass.
 
 **Usually refused, but not always:** other damage, another agreement or any other sheet for yesterday.
 That includes a character that's lost or turned into a space. What gets past the check is printed as a
-wrong sheet, with no warning, and the check is no defense against forgery.
+wrong sheet, with no warning unless the alphabet is weak, and the check is no defense against forgery.
 
-Random damage gets past about once in 8,191 times. Two wrong characters do so far more often with some
-sizes of alphabet, above all powers of two. This is what 20,000 tries of each gave on Tuesday's sheet:
+Random damage gets past about once in 8,191 times. Two wrong characters do so more often with some
+sizes of alphabet. These are the wrong sheets printed per 40,000 tries, on a full day's absolute counts
+for 8 shearers and 4 periods. [typos.py](test/typos.py) counted them over 400,000 tries of every size.
 
-| Characters in the alphabet | 2 | 10 | 16 | 32 | 62 (the default) | 64 | 90 |
+| Weak size | 2 | 4 | 6 | 8 | 16 | 32 | 64 | 90 | 91 |
+|-|-|-|-|-|-|-|-|-|-|
+| Wrong sheets | 1,370 | 1,001 | 54 | 603 | 339 | 181 | 92 | 78 | 81 |
+
+| Accepted size | 10 | 20 (the worst) | 26 | 31 | 36 | 62 (the default) | 94 |
 |-|-|-|-|-|-|-|-|
-| Wrong sheets printed | 150 | 0 | 48 | 24 | 0 | 13 | 5 |
+| Wrong sheets | 1 | 16 | 1 | 1 | 10 | 7 | 4 |

@@ -31,6 +31,15 @@ fn is_weak_size(size: Int) -> Bool { size is 2 | 4 | 6 | 8 | 16 | 32 | 64 | 90 |
 
 pub fn Alphabet.is_weak(self) -> Bool { is_weak_size(@characters.size) }
 
+// The nearest smaller size that isn't weak, or 3 if there's none.
+pub fn Alphabet.suggested_size(self) -> Int {
+  for size in reverse 2..@characters.size {
+    if not is_weak_size(size) { return size }
+  }
+
+  3
+}
+
 // The lowest digit comes first.
 pub fn Alphabet.write(self, number: Nat) -> List<u8> {
   claim never panics except ["deep recursion"]

@@ -118,6 +118,12 @@ fn encode(agreed: Agreement, sheet_path: Path?, options: Encode) {
     }
   }
 
+  if agreed.alphabet.is_weak() {
+    reason = "an alphabet of {agreed.alphabet.characters.size} characters lets too many typos "
+      + "through. Agree on one with {agreed.alphabet.suggested_size()}"
+    fail Stop { exit_code: exit_bad_input, reason }
+  }
+
   if options.yesterday is not none and not options.arrived {
     io.print_error("tally: yesterday's sheet isn't used without --arrived")
   }
@@ -146,6 +152,14 @@ fn decode(agreed: Agreement, given: Text?, options: Decode) {
   text = read_message(given)
   today = message.decode(text, agreed, yesterday) catch Refusal(refusal) {
     fail Stop { exit_code: exit_refused, reason: refusal.reason }
+  }
+
+  // The warning comes first, since a closed pipe ends the program partway through the sheet.
+  if agreed.alphabet.is_weak() {
+    io.print_error(
+      "tally: warning: an alphabet of {agreed.alphabet.characters.size} characters is weak, "
+        + "so a typo may have got through"
+    )
   }
 
   print(today.text(agreed))

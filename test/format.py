@@ -12,6 +12,7 @@ import subprocess
 VISIBLE_ASCII = "".join(map(chr, range(33, 127)))
 NAMES = ["Al", "Al B", "al", "Hēmi", "O'Neil", "No. 7", "7", "-", "a=b", "x#", "total", "1..2"]
 ABSENT = "-"
+WEAK_SIZES = [2, 4, 6, 8, 16, 32, 64, 90, 91]
 rng = random.Random(5)
 
 
@@ -160,8 +161,19 @@ def draw_next_day(crew, yesterday):
 
 
 def tally(*arguments, text):
+    """Returns the exit code, the output, and whether each line of errors is about the alphabet."""
     command = [os.environ["PROGRAM"], *arguments]
-    return subprocess.check_output(command, input=text.encode()).decode()
+    run = subprocess.run(command, input=text.encode(), capture_output=True)
+    errors = [b"alphabet" in line for line in run.stderr.splitlines()]
+    return run.returncode, run.stdout.decode(), errors
+
+
+def encoded(crew, text):
+    return (2, "", [True]) if len(crew["alphabet"]) in WEAK_SIZES else (0, text + "\n", [])
+
+
+def decoded(crew, rows):
+    return 0, printed(crew, rows), [True] if len(crew["alphabet"]) in WEAK_SIZES else []
 
 
 def save(name, text):
@@ -180,12 +192,12 @@ def compare(crew, today, yesterday):
     by_counts, by_changes = message(crew, today, None), message(crew, today, yesterday)
     shorter = min(by_counts, by_changes, key=len)
     sheet, case = handwritten(crew, today), (crew, today, yesterday)
-    assert tally("encode", "crew", "-", text=sheet) == by_counts + "\n", case
+    assert tally("encode", "crew", "-", text=sheet) == encoded(crew, by_counts), case
     sent = tally("encode", "crew", "-", "--yesterday", "camp", "--arrived", text=sheet)
-    assert sent == shorter + "\n", case
-    assert tally("decode", "crew", text=by_counts) == printed(crew, today), case
+    assert sent == encoded(crew, shorter), case
+    assert tally("decode", "crew", text=by_counts) == decoded(crew, today), case
     received = tally("decode", "crew", "--yesterday", "office", text=by_changes)
-    assert received == printed(crew, today), case
+    assert received == decoded(crew, today), case
     return shorter == by_changes
 
 

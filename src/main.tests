@@ -245,6 +245,22 @@ test "a mistake in a file exits with 2, and says where it is" with scenarios {
   })
 }
 
+test "a day has up to 999 periods, and more is a mistake in the agreement" with scenarios {
+  with_tool(() => {
+    rest = "change: 5\nshearer: Aroha 35..70\n"
+    write_file("crew", "periods: 999\n{rest}")
+    expect run_command("encode crew -", input: "Aroha:{" -".repeat(999)}\n")
+      == CommandResult { stdout: "i64\n" }
+
+    refused = stopped(2, "crew: line 1: periods has to be a whole number from 1 to 999")
+    write_file("crew", "periods: 1000\n{rest}")
+    expect run_command("encode crew -", input: "Aroha:{" -".repeat(1000)}\n") == refused
+
+    write_file("crew", "periods: 1000000000000\n{rest}")
+    expect run_command("decode crew uv4") == refused
+  })
+}
+
 test "a reader that goes away ends the tool with 141" with scenarios {
   with_tool(() => {
     process = start_command("encode crew monday")

@@ -6,7 +6,11 @@ import ./entries { Entry, Mistake }
 // more than anyone has shorn in a whole day. It doesn't limit counts, which can be escaped.
 pub const max_limit = 999
 
+// Decoding sets aside room for every cell of the sheet, however short the message is.
+const max_periods = 999
+
 pub type Limit = Int where 0 <= it <= max_limit
+pub type Periods = Int where 1 <= it <= max_periods
 pub type Positive = Size where it >= 1
 
 // `low` and `high` are the agreed limits on this shearer's count in one period, inclusive.
@@ -14,7 +18,7 @@ pub data Shearer { name: Text, low: Limit, high: Limit } where low <= high
 
 pub data Agreement {
   shearers: List<Shearer>,
-  periods: Positive,
+  periods: Periods,
   max_change: Limit,  // how far a count may be from yesterday's, before it's escaped
   max_length: Positive = 160,
   alphabet: Alphabet = alphabet.letters_and_digits(),

@@ -261,6 +261,31 @@ test "a day has up to 999 periods, and more is a mistake in the agreement" with 
   })
 }
 
+test "a huge number in the agreement is a mistake on its line, or does no harm" (drawn: Size)
+    with scenarios {
+  with_tool(() => {
+    huge = max(drawn, 1000)
+    for (line_number, right, mistyped) in [
+      (2, "periods: 4", "periods: {huge}"),
+      (3, "change: 5", "change: {huge}"),
+      (11, "Tui 5..30", "Tui 5..{huge}"),
+      (11, "Tui 5..30", "Tui {huge}..{huge}"),
+    ] {
+      write_file("crew", agreement_text.replace(right, mistyped))
+      for command in ["encode crew tuesday", "decode crew {tuesday_by_counts}"] {
+        run = run_command(command)
+        expect run.exit_code == exit_bad_input and run.stdout.is_empty()
+        expect run.stderr.starts_with("tally: crew: line {line_number}: ")
+      }
+    }
+
+    write_file("crew", agreement_text.replace("length: 160", "length: {huge}"))
+    expect run_command("encode crew tuesday") == CommandResult { stdout: "{tuesday_by_counts}\n" }
+    expect run_command("decode crew {tuesday_by_counts}")
+      == CommandResult { stdout: tuesday_printed }
+  })
+}
+
 test "a reader that goes away ends the tool with 141" with scenarios {
   with_tool(() => {
     process = start_command("encode crew monday")

@@ -14,8 +14,6 @@
   8,190, or two counts that are 8,191 apart. If the two ends' sheets differ only like that, rule 6
   fails, and an absent shearer can be shown as present. Any check this short has such pairs, and a
   different one would break the copies that are in use, so it's kept.
-- **Should a sheet's size have a limit?** The spec gives none, so there's none. Hundreds of shearers
-  take minutes, and an agreement with billions of periods can make `decode` run out of memory.
 - **Should `alphabet: A-Z` be a range, or be refused?** It's the three characters A, - and Z, so its
   messages are long and have dashes. Either change would break an agreement that means just that.
 

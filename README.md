@@ -41,8 +41,8 @@ that starts with `#` is a comment.
 
 | Line | Meaning |
 |-|-|
-| `periods: 4` | The work periods in a day |
-| `shearer: Aroha 35..70` | One for each shearer, with the limits on a period's count, within 0..999 |
+| `periods: 4` | The work periods in a day, from 1 to 999 |
+| `shearer: Aroha 35..70` | One for each shearer, with the limits on a period's count, within 0..999. There may be any number of shearers |
 | `change: 5` | How far a count is expected to be from the same period's yesterday, up to 999 |
 | `length: 160` | The most characters in a message. It's 160 if this is left out |
 | `alphabet: 0123456789` | Each permitted character, in visible ASCII, with no ranges. The default is the 62 digits and letters |

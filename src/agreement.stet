@@ -52,7 +52,10 @@ fn Agreement.apply(edit self, entry: Entry) {
   claim @has_usable_names()
 
   match entry.label {
-    "periods" => @periods = parse_positive(entry)
+    "periods" => {
+      @periods = parse_periods(entry.value)
+        else fail entry.mistake("periods has to be a whole number from 1 to {max_periods}")
+    }
     "length" => @max_length = parse_positive(entry)
     "change" => {
       @max_change = parse_limit(entry.value)
@@ -107,6 +110,8 @@ fn parse_shearer(text: Str) -> Shearer? {
 }
 
 fn parse_limit(text: Str) -> Limit? { Limit.of(try text.parse_digits(10)) }
+
+fn parse_periods(text: Str) -> Periods? { Periods.of(try text.parse_digits(10)) }
 
 fn parse_positive(entry: Entry) -> Positive {
   if entry.value.parse_digits(10) is some(number) and Positive.of(number) is some(positive) {

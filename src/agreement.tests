@@ -14,6 +14,12 @@ test "the length and the alphabet are optional" {
   expect agreement.shearers == shearers + [Shearer { name: "Bill", low: 0, high: 999 }]
 }
 
+test "any number of periods from 1 to 999 is read" {
+  for periods in 1..=999 {
+    expect parse(smallest.replace("periods: 4", "periods: {periods}")).periods == periods
+  }
+}
+
 test "a missing or repeated line is refused" {
   expect mistake_in("") == "there's no line for periods"
   expect mistake_in("periods: 4") == "there's no line for change"
@@ -35,8 +41,10 @@ expect mistake_in("shearer: \u{feff}Ann 20..50")
   == "line 1: a name can't start with an invisible byte-order mark"
 
 test "a bad setting is refused" {
-  expect mistake_in("periods: {each("0", "-1", "x", "", "99999999999999999999")}")
-    == "line 1: periods has to be a whole number from 1 to 72057594037927936"
+  bad = each("0", "-1", "x", "", "99999999999999999999")
+  expect mistake_in("periods: {bad}") == "line 1: periods has to be a whole number from 1 to 999"
+  expect mistake_in("length: {bad}")
+    == "line 1: length has to be a whole number from 1 to 72057594037927936"
   expect mistake_in("change: 1000") == "line 1: change has to be a whole number from 0 to 999"
   expect mistake_in("alphabet: aa")
     == "line 1: expected two or more visible ASCII characters, with none repeated"

@@ -85,3 +85,4 @@ season()
 fullest_sheet(40, 4, 80, 160)
 fullest_sheet(20, 5, 999, 160)
 fullest_sheet(60, 5, 60, 480)
+fullest_sheet(1, 999, 1, 160)

@@ -1,21 +1,7 @@
 # Notes
 
 ## Open questions
-- **Which totals, and how does the receiver learn them?** The spec doesn't say. Here nothing travels
-  apart from the message. Sheets are numbered by their day's total, and then by their position among
-  the sheets with that total, so one number carries both. Each shearer's and each period's total
-  would cost more characters to send than they save, so they're added up on arrival.
-- **What if the shortest message is too long?** It's refused, with its length. It's never cut short
-  or split, since half a number says nothing about the sheet.
-- **Is a check worth a few characters?** The spec asks for the shortest message, but also for exact
-  counts, and nearly every number is some sheet's position. So each message spends about two
-  characters on a check, and two more if it relies on yesterday's sheet.
-- **Is the check of yesterday's sheet worth a new format?** It can't tell an absence from a count of
-  8,190, or two counts that are 8,191 apart. If the two ends' sheets differ only like that, rule 6
-  fails, and an absent shearer can be shown as present. Any check this short has such pairs, and a
-  different one would break the copies that are in use, so it's kept.
-- **Should `alphabet: A-Z` be a range, or be refused?** It's the three characters A, - and Z, so its
-  messages are long and have dashes. Either change would break an agreement that means just that.
+There are none.
 
 ## Rules that must always hold
 1. The office reads exactly the counts that the crew wrote down.
@@ -34,6 +20,14 @@
    alphabet is weak, I also get the same message as an old copy would give.
 
 ## Other rules
+- The day's total travels in the same number as the sheet's position. Each shearer's and each period's
+  total is added up on arrival.
+- A message that's too long is refused, with its length. It's never cut short or split.
+- Each message spends about two characters on a check, and two more if it relies on yesterday's sheet,
+  though it would be shorter without them.
+- The check of yesterday's sheet can't tell an absence from a count of 8,190, or two counts that are
+  8,191 apart. No real count is that high.
+- An alphabet has no ranges, so `A-Z` is the three characters A, - and Z.
 - If both kinds of message are the same length, absolute counts are sent, since they need no other sheet.
 - A count outside the agreed limits is escaped in both kinds of message, even if it's close to yesterday's.
 - Where yesterday's cell was an absence or was outside the limits, today's is sent as an absolute count.

@@ -83,7 +83,7 @@ minute. `encode` takes that long even if it then sends changes, or finds the mes
   Unless the alphabet is weak, it's refused exactly when neither kind fits the agreed length. The
   numbering of the lists of digits skips no number.
 - **Weak alphabets.** `encode` prints no message in one, and `decode` prints no sheet from one until it
-  has written to standard error about the alphabet.
+  has sent a warning to standard error. If that's closed or full, the warning is lost.
 - **Yesterday's sheet.** Without `--arrived`, `encode` neither reads nor uses it. `decode` reads
   absolute counts alike with no sheet for yesterday, or any that fits the agreement. It refuses changes
   if it has none, or if its sheet differs from the crew's in one cell, unless either has 8,190 or more

@@ -4,7 +4,7 @@
 There are none.
 
 ## Rules that must always hold
-1. The office reads exactly the counts that the crew wrote down.
+1. The office reads exactly the counts that the crew wrote down, and the date if the sheet has one.
 2. A shearer who was absent is never shown as having sheared none, or the other way round.
 3. A count outside the agreed limits arrives as it was written, and is never clipped.
 4. Yesterday's sheet is used only if I confirm that it arrived.
@@ -17,7 +17,14 @@ There are none.
 8. I'm never given a message in a weak alphabet, and never shown a sheet from one without a warning.
    Refusing to write in one breaks neither rule 5 nor rule 7.
 9. Under any agreement that's accepted, a message from an old copy reads exactly as it did. Unless the
-   alphabet is weak, I also get the same message as an old copy would give.
+   alphabet is weak, I also get the same message as an old copy would give. Old copies accept no
+   agreement that has a `start`.
+10. Under an agreement with a `start`, changes are refused unless my sheet for yesterday has the date
+    that the crew's had, and I'm told that date.
+11. The book counts each date exactly once, or shows it as missing. With the same sheets kept, neither
+    the order of the texts nor a repeat changes it.
+12. I get no book while a line can't be read or a dispute is unsettled, and I'm told every such line.
+13. A sum in the book is `-` if it covers only absences, and is otherwise exact, however large.
 
 ## Other rules
 - The day's total travels in the same number as the sheet's position. Each shearer's and each period's
@@ -41,11 +48,20 @@ There are none.
 - `--yesterday` without `--arrived` gives absolute counts and a note. `--arrived` alone is an error.
 - `encode` refuses a weak alphabet before it reads any sheet. A mistake in the command line or in the
   agreement is reported first.
-- The warning of a weak alphabet comes before the sheet, and not with a refusal. If standard error
-  can't be written, the sheet is still printed.
-- A message carries no date, and the program saves nothing.
+- The warning of a weak alphabet comes before the sheet or the book, and not with a refusal. If standard
+  error can't be written, the sheet or the book is still printed.
+- Without a `start`, a message carries no date, and `date` is a name like any other.
+- The program saves nothing, and never looks at the clock. The book is made afresh from the log.
 - A count or a total may have leading zeros.
 - `decode` stops at a `--yesterday` sheet that's missing or doesn't fit the agreement, even if the
-  message doesn't need it.
+  message doesn't need it. That includes a date that's missing or out of range.
+- With `--arrived`, yesterday's date has to be earlier even if absolute counts would be sent.
 - A shearer who was absent all day is printed with no total.
 - Limits stop at 999 because the coder keeps a table entry for each possible total. Counts don't.
+- A line of the log ends at a line feed. It's blank if it has only white space and invisible characters.
+- `--keep` may name a line that isn't disputed, or several lines with the same sheet. It doesn't excuse
+  a line that can't be read, which still exits with 1.
+- A mistake in `--keep` exits with 2, and is reported in place of the log's own problems.
+- If two sheets pass the check in a message of changes, `--keep` doesn't choose between them. The wrong
+  one has to be taken out of the log.
+- An unsettled dispute names every line that has a sheet for that date, including repeats.

@@ -1,5 +1,6 @@
 // What the crew and the office settle before the crew leaves. Both ends keep a copy.
 import ./alphabet { Alphabet }
+import ./calendar { Start }
 import ./entries { Entry, Mistake }
 
 // The coder's table has an entry for each possible total, so limits can't be of any size. This is
@@ -22,21 +23,26 @@ pub data Agreement {
   max_change: Limit,  // how far a count may be from yesterday's, before it's escaped
   max_length: Positive = 160,
   alphabet: Alphabet = alphabet.letters_and_digits(),
+  start: Start? = none,  // day 0, if sheets and messages have dates
 }
 
 pub fn parse(text: Str) -> Agreement {
   claim never panics
-  claim if succeeds { result.has_usable_names() }
+  claim if succeeds { result.has_usable_names() and not result.has_date_clash() }
 
   var agreement = Agreement { shearers: [], periods: 1, max_change: 0 }
   var labels = Set<Text>()
   for entry in entries.parse(text) {
     if entry.label != "shearer" and labels.has(entry.label) {
-      fail entry.mistake("{entry.label} was given already")
+      setting = if entry.label == "start" { "the start date" } else { entry.label }
+      fail entry.mistake("{setting} was given already")
     }
 
     labels.add(entry.label)
     agreement.apply(entry)
+    if agreement.has_date_clash() {
+      fail entry.mistake("with a start, no shearer can be called {calendar.label}")
+    }
   }
 
   for required in ["periods", "change", "shearer"] {
@@ -65,8 +71,13 @@ fn Agreement.apply(edit self, entry: Entry) {
       @alphabet = Alphabet.parse(entry.value)
         else fail entry.mistake("expected two or more visible ASCII characters, with none repeated")
     }
+    "start" => {
+      @start = calendar.parse_start(entry.value) else fail entry.mistake(
+        "start has to be a real date in the years 2000 to 2999, as in 2027-01-04"
+      )
+    }
     "shearer" => @add_shearer(entry)
-    else => fail entry.mistake("expected periods, change, length, alphabet or shearer")
+    else => fail entry.mistake("expected periods, change, length, alphabet, start or shearer")
   }
 }
 
@@ -94,6 +105,11 @@ fn Agreement.add_shearer(edit self, entry: Entry) {
 
 pub fn Agreement.find_shearer(self, name: Str) -> Size? {
   @shearers.find_where(shearer => shearer.name == name)
+}
+
+// Whether a shearer's line would be taken for a sheet's date. It never is if there's no start.
+pub fn Agreement.has_date_clash(self) -> Bool {
+  @start is not none and @find_shearer(calendar.label) is not none
 }
 
 fn parse_shearer(text: Str) -> Shearer? {

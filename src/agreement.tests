@@ -48,5 +48,27 @@ test "a bad setting is refused" {
   expect mistake_in("change: 1000") == "line 1: change has to be a whole number from 0 to 999"
   expect mistake_in("alphabet: aa")
     == "line 1: expected two or more visible ASCII characters, with none repeated"
-  expect mistake_in("runs: 4") == "line 1: expected periods, change, length, alphabet or shearer"
+  expect mistake_in("runs: 4")
+    == "line 1: expected periods, change, length, alphabet, start or shearer"
+}
+
+test "a start is one real date in the years 2000 to 2999" {
+  expect parse(smallest).start is none
+  for good in ["2000-01-01", "2028-02-29", "2999-12-31"] {
+    expect parse("{smallest}start: {good}").start is some(start) and "{start}" == good
+  }
+
+  bad = each("", "1999-12-31", "3000-01-01", "2027-02-29", "2027-1-4", "20270104", "2027-01-04 x")
+  expect mistake_in("start: {bad}")
+    == "line 1: start has to be a real date in the years 2000 to 2999, as in 2027-01-04"
+  expect mistake_in("start: 2027-01-04\nstart: 2027-01-04")
+    == "line 2: the start date was given already"
+}
+
+test "a shearer can be called date only if there's no start" {
+  expect mistake_in("{smallest}shearer: date 1..2") == "none"
+  expect mistake_in("{smallest}shearer: Date 1..2\nstart: 2027-01-04") == "none"
+
+  lines = each("start: 2027-01-04\nshearer: date 1..2", "shearer: date 1..2\nstart: 2027-01-04")
+  expect mistake_in(smallest + lines) == "line 5: with a start, no shearer can be called date"
 }

@@ -34,6 +34,10 @@ pub fn of_agreement(agreement: Agreement) -> Check {
     check = mix(mix(mix_bytes(check, shearer.name), shearer.low), shearer.high)
   }
 
+  if agreement.start is some(start) {
+    check = mix(check, Int(start.year) * 10_000 + Int(start.month) * 100 + start.day)
+  }
+
   check
 }
 

@@ -236,7 +236,7 @@ test "a mistake in a file exits with 2, and says where it is" with scenarios {
   with_tool(() => {
     expect run_command("encode crew friday") == stopped(2, "friday: no such file or folder")
     expect run_command("encode monday monday")
-      == stopped(2, "monday: line 1: expected periods, change, length, alphabet or shearer")
+      == stopped(2, "monday: line 1: expected periods, change, length, alphabet, start or shearer")
     expect run_command("encode crew -", input: "Tui: 1")
       == stopped(2, "standard input: line 1: expected 4 periods, but found 1")
 

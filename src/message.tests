@@ -1,6 +1,7 @@
 import ./alphabet { Alphabet }
 import ./samples { DrawnSheet, small_crew }
 import ./sheet { Cell }
+import ./calendar
 
 const typical_text = "A: 12 0 -\nB: 3 14 9\nC: 7 7 7"
 
@@ -80,13 +81,14 @@ test "a message that's cut short, or isn't in the alphabet, is refused" {
 
 test "an agreement that differs is noticed" {
   var other = small_crew()
-  match each(0..7) {
+  match each(0..8) {
     0 => other.periods = 4
     1 => other.max_change = 4
     2 => other.shearers[0].low = 6
     3 => other.shearers[1].high = 13
     4 => other.shearers[2].name = "D"
     5 => other.shearers.swap(0, 1)
+    6 => other.start = calendar.parse_start("2027-01-04")
     else => other.shearers.truncate(2)
   }
 

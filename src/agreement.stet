@@ -1,6 +1,7 @@
 // What the crew and the office settle before the crew leaves. Both ends keep a copy.
+import time { Date }
 import ./alphabet { Alphabet }
-import ./calendar { Start }
+import ./calendar { Day, Start }
 import ./entries { Entry, Mistake }
 
 // The coder's table has an entry for each possible total, so limits can't be of any size. This is
@@ -28,7 +29,7 @@ pub data Agreement {
 
 pub fn parse(text: Str) -> Agreement {
   claim never panics
-  claim if succeeds { result.has_usable_names() and not result.has_date_clash() }
+  claim if succeeds { result.has_usable_names() }
 
   var agreement = Agreement { shearers: [], periods: 1, max_change: 0 }
   var labels = Set<Text>()
@@ -53,9 +54,9 @@ pub fn parse(text: Str) -> Agreement {
 }
 
 fn Agreement.apply(edit self, entry: Entry) {
-  proved require @has_usable_names() and not entry.value.has('\n')
+  proved require @has_distinct_names() and not entry.value.has('\n')
 
-  claim @has_usable_names()
+  claim @has_distinct_names()
 
   match entry.label {
     "periods" => {
@@ -107,8 +108,11 @@ pub fn Agreement.find_shearer(self, name: Str) -> Size? {
   @shearers.find_where(shearer => shearer.name == name)
 }
 
+// Returns none if there are no dates.
+pub fn Agreement.date_of(self, day: Day?) -> Date? { calendar.date_of(try @start, try day) }
+
 // Whether a shearer's line would be taken for a sheet's date. It never is if there's no start.
-pub fn Agreement.has_date_clash(self) -> Bool {
+fn Agreement.has_date_clash(self) -> Bool {
   @start is not none and @find_shearer(calendar.label) is not none
 }
 
@@ -137,8 +141,12 @@ fn parse_positive(entry: Entry) -> Positive {
   fail entry.mistake("{entry.label} has to be a whole number from 1 to {Size.largest()}")
 }
 
-// Each name can begin a line of a sheet and be read back, and no two are the same.
 pub spec fn Agreement.has_usable_names(self) -> Bool {
+  @has_distinct_names() and not @has_date_clash()
+}
+
+// Each name can begin a line of a sheet and be read back, and no two are the same.
+spec fn Agreement.has_distinct_names(self) -> Bool {
   every i, shearer in @shearers {
     is_usable_name(shearer.name) and every j in 0..i { @shearers[j].name != shearer.name }
   }

@@ -293,3 +293,24 @@ test "a reader that goes away ends the tool with 141" with scenarios {
     expect process.wait_for_exit(1m) == 141
   })
 }
+
+fn agree_on_start(date: Str) {
+  write_file("crew", concat([agreement_text, "start: {date}\n"]))
+}
+
+fn dated(date: Str, undated: [u8]) -> Text { "date: {date}\n{undated.utf8_lossy()}" }
+
+test "a sheet's date goes out in the message, and comes back first" with scenarios {
+  with_tool(() => {
+    agree_on_start("2027-11-01")
+    expect run_command("encode crew -", input: concat([tuesday_text, "date: 2028-10-31\n"]))
+      == CommandResult { stdout: "7AZuilDG4dSUz3iISaYWLV76\n" }
+    expect run_command("decode crew 7AZuilDG4dSUz3iISaYWLV76")
+      == CommandResult { stdout: dated("2028-10-31", tuesday_printed) }
+
+    expect run_command("encode crew tuesday")
+      == stopped(2, "tuesday: there's no line for the date, as in date: 2027-11-01")
+    expect run_command("encode crew -", input: dated("2028-11-01", tuesday_text))
+      == stopped(2, "standard input: line 1: expected a real date from 2027-11-01 to 2028-10-31")
+  })
+}

@@ -1,6 +1,7 @@
 // A message is one long integer, written in the agreed alphabet. Its fields, from the lowest, are:
 //
 //   check   of the agreement
+//   day     of this sheet, only if the agreement has a start
 //   flag    whether it has changes from yesterday, and not absolute counts
 //   check   of yesterday's sheet, only if the flag is set
 //   sheet   see tally.stet
@@ -10,11 +11,14 @@ part message_proofs
 
 import big { Nat }
 import ./agreement { Agreement }
+import ./calendar { Day }
 import ./check
 import ./packing { Malformed, Number, Reader, Writer, with_digit, with_flag }
 import ./ranking
 import ./sheet { Sheet }
 import ./tally { Forecast }
+
+const day_radix = calendar.last_day + 1
 
 pub data TooLong { length: Size }
 
@@ -82,6 +86,7 @@ fn write(sheet: Sheet, agreement: Agreement, base: Sheet?) -> List<u8> {
 
   var writer = Writer.new()
   writer.put(check.of_agreement(agreement), check.radix)
+  if sheet.day is some(day) { writer.put(day, day_radix) }
   writer.put_flag(base is not none)
   if base is some(yesterday) { writer.put(check.of_sheet(yesterday), check.radix) }
 
@@ -129,8 +134,11 @@ pub fn decode(text: [u8], agreement: Agreement, yesterday: Sheet?) -> Sheet {
 
   var reader = Reader.new(number)
   if reader.next(check.radix) != check.of_agreement(agreement) { fail Refusal.damaged }
+  day: Day? = if agreement.start is none { none } else { Day(reader.next(day_radix)) }
   base = read_base(edit reader, yesterday)
-  tally.unpack(reader, forecast_from(agreement, base)) catch Malformed(_) { fail Refusal.damaged }
+  tally.unpack(reader, forecast_from(agreement, base), day) catch Malformed(_) {
+    fail Refusal.damaged
+  }
 }
 
 // Returns the sheet that the message has changes from, or none if it has absolute counts.

@@ -1,7 +1,6 @@
 import ./alphabet { Alphabet }
-import ./samples { DrawnSheet, small_crew }
+import ./samples { DrawnSheet, dated_crew, small_crew }
 import ./sheet { Cell }
-import ./calendar
 
 const typical_text = "A: 12 0 -\nB: 3 14 9\nC: 7 7 7"
 
@@ -124,4 +123,14 @@ test "changes are refused without yesterday's sheet, or if any one cell of it di
       }
     }
   }
+}
+
+test "a sheet comes back with its date" (drawn: DrawnSheet, day: Day) {
+  expect decode(encode(drawn.on(day), dated_crew(), none), dated_crew(), none) == drawn.on(day)
+}
+
+test "a start that differs is noticed" {
+  text = encode(Sheet { ..typical(), day: 3 }, dated_crew(), none)
+  start = calendar.parse_start(each("2027-01-05", "2027-02-04", "2028-01-04", "none"))
+  expect decode(text, Agreement { ..small_crew(), start }, none) fails Refusal.damaged
 }

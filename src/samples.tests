@@ -1,5 +1,6 @@
 // Agreements and sheets for the other tests.
 import ./agreement { Agreement }
+import ./calendar { Day }
 import ./sheet { Cell, Count, Sheet }
 
 pub type Near = Int where 0 <= it <= 24
@@ -30,3 +31,9 @@ fn row_of(drawn: DrawnRow) -> List<Cell> {
 }
 
 pub fn DrawnSheet.sheet(self) -> Sheet { Sheet { rows: @rows.map(row => row_of(row)) } }
+
+pub fn dated_crew() -> Agreement {
+  Agreement { ..small_crew(), start: calendar.parse_start("2027-01-04") }
+}
+
+pub fn DrawnSheet.on(self, day: Day) -> Sheet { Sheet { ..@sheet(), day } }

@@ -1,18 +1,24 @@
 // A day's tally sheet, and its text. A line looks like "Aroha: 44 0 - 41 = 85", where a dash is a
-// period that the shearer was absent for, and the total may be left out.
+// period that the shearer was absent for, and the total may be left out. If the agreement has a
+// start, there's also a line such as "date: 2027-01-05".
 part sheet_proofs
 
+import time { Date }
 import ./agreement { Agreement, is_trimmed, is_usable_name, is_white }
+import ./calendar { Day, Start }
 import ./entries { Entry, Mistake, label_of, value_of }
 
 pub type Count = Int where it >= 0
 pub type Cell = absent | sheared(Count)
 
 // There's a row for each shearer, in the agreement's order, with a cell for each period.
-pub data Sheet { rows: List<List<Cell>> }
+// It has a day just if the agreement has a start.
+pub data Sheet { rows: List<List<Cell>>, day: Day? = none }
 
 pub fn Sheet.fits(self, agreement: Agreement) -> Bool {
-  @rows.size == agreement.shearers.size and @rows.all(row => row.size == agreement.periods)
+  @rows.size == agreement.shearers.size
+    and @rows.all(row => row.size == agreement.periods)
+    and (@day is none) == (agreement.start is none)
 }
 
 // The lines may be in any order. A shearer with no line is a mistake, and isn't taken to be absent.
@@ -26,8 +32,10 @@ pub fn parse(text: Str, agreement: Agreement) -> Sheet {
   }
 
   spec lines = entries.lines_in(text)
+  written = entries.parse(text)
+  day = if agreement.start is some(start) { some(parse_day(written, start)) } else { none }
   var rows = List.filled(agreement.shearers.size, List<Cell>())
-  for done, entry in entries.parse(text) {
+  for done, entry in written {
     invariant rows.size == agreement.shearers.size
     invariant every i in 0..done { is_line_of(lines[i], rows, agreement) }
     invariant every i in 0..done {
@@ -46,6 +54,7 @@ pub fn parse(text: Str, agreement: Agreement) -> Sheet {
       }
     }
 
+    if day is not none and entry.label == calendar.label { continue }
     prove entry.label == label_of(lines[done]) and entry.value == value_of(lines[done])
     prove agreement.find_shearer(entry.label) == shearer_on(lines[done], agreement)
     at = agreement.find_shearer(entry.label)
@@ -60,7 +69,20 @@ pub fn parse(text: Str, agreement: Agreement) -> Sheet {
     fail Mistake { message: "there's no line for {name}. Write - for each period of absence" }
   }
 
-  Sheet { rows }
+  Sheet { rows, day }
+}
+
+fn parse_day(written: [Entry], start: Start) -> Day {
+  at = written.find_where(entry => entry.label == calendar.label)
+    else fail Mistake { message: "there's no line for the date, as in date: {start}" }
+
+  if written[at + 1..].first_where(entry => entry.label == calendar.label) is some(again) {
+    fail again.mistake("the date was given already")
+  }
+
+  calendar.parse_day(start, written[at].value) else fail written[at].mistake(
+    "expected a real date from {start} to {calendar.date_of(start, calendar.last_day)}"
+  )
 }
 
 fn parse_row(entry: Entry, periods: Size) -> List<Cell> {
@@ -150,6 +172,7 @@ pub fn Sheet.text(self, agreement: Agreement) -> Text {
 
   spec var lines: List<List<u8>> = []
   var text = ""
+  if agreement.date_of(@day) is some(date) { text.add("{date_line(date)}\n") }
   for at, row in @rows {
     invariant lines.size == at and text == joined_lines(lines)
     invariant if agreement.has_usable_names() {
@@ -173,6 +196,8 @@ pub fn Sheet.text(self, agreement: Agreement) -> Text {
 
   text
 }
+
+fn date_line(date: Date) -> Text { "{calendar.label}: {date}" }
 
 fn row_line(name: Str, row: [Cell]) -> Text {
   claim if is_usable_name(name) and row.size > 0 { is_printed_line(result, name, row) }

@@ -48,3 +48,40 @@ test "nothing that's missing or doubtful is guessed" {
   expect mistake_in("Bill: 1 {word}")
     == "line 1: {word} isn't - or a count from 0 to 9223372036854775807"
 }
+
+fn dated_crew() -> Agreement {
+  Agreement { ..crew(), start: calendar.parse_start("2027-01-04") }
+}
+
+fn mistake_in_dated(lines: Str) -> Text {
+  _ = parse("Bill: 1 2\nMary Ann: 3 4\n{lines}", dated_crew()) catch e { return e.message }
+  "none"
+}
+
+test "the date may be anywhere, and is printed first" {
+  var lines: List<Text> = ["Bill: - -", "Mary Ann: 1 2"]
+  lines.insert(each(0..=2), " date :  2027-01-05 ")
+  sheet = parse(lines.join("\n"), dated_crew())
+  expect sheet.day == 1
+  expect sheet.text(dated_crew())
+    == "date: 2027-01-05\nMary Ann: 1 2 = 3\nBill: - -\n# total: 1 2 = 3\n"
+}
+
+test "a dated sheet has one date, from day 0 to day 365" {
+  expect mistake_in_dated("date: {each("2027-01-04", "2028-01-04")}") == "none"
+  expect mistake_in_dated(each("", "# date: 2027-01-05", "Date: 2027-01-05"))
+    == "there's no line for the date, as in date: 2027-01-04"
+  expect mistake_in_dated("date: 2027-01-05\ndate: 2027-01-05")
+    == "line 4: the date was given already"
+
+  bad = each("2027-01-03", "2028-01-05", "2027-02-29", "2027-1-5", "9999-12-31", "", "1 2")
+  expect mistake_in_dated("date: {bad}")
+    == "line 3: expected a real date from 2027-01-04 to 2028-01-04"
+}
+
+test "with no start, date is a name like any other" {
+  expect mistake_in("date: 2027-01-05") == "line 1: date isn't in the agreement"
+
+  undated = agreements.parse("periods: 2\nchange: 5\nshearer: date 0..9")
+  expect parse("date: 1 2", undated).text(undated) == "date: 1 2 = 3\n# total: 1 2 = 3\n"
+}

@@ -9,6 +9,7 @@ part tally_proofs
 
 import big { Nat }
 import ./agreement { Agreement }
+import ./calendar { Day }
 import ./packing { Malformed, Number, Reader, Writer, with_marks }
 import ./ranking { Digit }
 import ./sheet { Cell, Count, Sheet, is_absent_all_day }
@@ -60,15 +61,16 @@ pub fn pack(take writer: Writer, sheet: Sheet, forecast: Forecast) -> Nat {
   pack_counts(writer, counts, forecast.windows_at_work(away, absent))
 }
 
-pub fn unpack(take reader: Reader, forecast: Forecast) -> Sheet {
+// The day isn't part of a sheet's number, so the caller gives it.
+pub fn unpack(take reader: Reader, forecast: Forecast, day: Day? = none) -> Sheet {
   claim never panics except [ranking.too_many_digits, "deep recursion"]
 
   // Every sheet comes back from its number.
   claim every sent: Sheet {
-    if has_sheet(reader, sent, forecast) { succeeds and result == sent }
+    if has_sheet(reader, sent, forecast) and sent.day == day { succeeds and result == sent }
   }
 
-  claim if succeeds { forecast.fits(result) }
+  claim if succeeds { forecast.fits(result) and result.day == day }
 
   spec start = reader
   away = differences(reader.next_marks(forecast.away.size), forecast.away)
@@ -130,7 +132,7 @@ pub fn unpack(take reader: Reader, forecast: Forecast) -> Sheet {
     }
   }
 
-  Sheet { rows }
+  Sheet { rows, day }
 }
 
 fn pack_counts(take writer: Writer, counts: [Count], windows: [Window]) -> Nat {

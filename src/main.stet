@@ -130,6 +130,11 @@ fn encode(agreed: Agreement, sheet_path: Path?, options: Encode) {
 
   yesterday = if options.arrived { read_yesterday(options.yesterday, agreed) } else { none }
   today = read_sheet(sheet_path, agreed)
+  if not today.follows(yesterday) {
+    reason = "yesterday's sheet has to have an earlier date than today's"
+    fail Stop { exit_code: exit_bad_input, reason }
+  }
+
   text = message.encode(today, agreed, yesterday) catch TooLong(long) {
     reason =
       "the message needs {long.length} characters, but the agreed length is {agreed.max_length}"
@@ -151,7 +156,7 @@ fn decode(agreed: Agreement, given: Text?, options: Decode) {
   yesterday = read_yesterday(options.yesterday, agreed)
   text = read_message(given)
   today = message.decode(text, agreed, yesterday) catch Refusal(refusal) {
-    fail Stop { exit_code: exit_refused, reason: refusal.reason }
+    fail Stop { exit_code: exit_refused, reason: refusal.reason(agreed) }
   }
 
   // The warning comes first, since a closed pipe ends the program partway through the sheet.

@@ -314,3 +314,43 @@ test "a sheet's date goes out in the message, and comes back first" with scenari
       == stopped(2, "standard input: line 1: expected a real date from 2027-11-01 to 2028-10-31")
   })
 }
+
+test "changes are read only against the date that they came from" with scenarios {
+  with_tool(() => {
+    agree_on_start("2027-01-04")
+    write_file("thursday", dated("2027-01-07", monday_text))
+    write_file("friday", dated("2027-01-08", monday_text))
+    write_file("today", dated("2027-01-11", tuesday_text))
+    expect run_command("encode crew today --yesterday friday --arrived")
+      == CommandResult { stdout: "8RGSNvyvvvbwzlHIUp0\n" }
+    expect run_command("decode crew 8RGSNvyvvvbwzlHIUp0 --yesterday friday")
+      == CommandResult { stdout: dated("2027-01-11", tuesday_printed) }
+    expect run_command("decode crew 8RGSNvyvvvbwzlHIUp0")
+      == stopped(1, "the message has changes from 2027-01-08, so it needs --yesterday SHEET")
+
+    write_file("other_friday", dated("2027-01-08", tuesday_text))
+    for wrong in ["thursday", "today", "other_friday"] {
+      expect run_command("decode crew 8RGSNvyvvvbwzlHIUp0 --yesterday {wrong}") == stopped(
+        1,
+        "the message has changes from a different sheet than the one given as yesterday's. "
+          + "It needs the crew's for 2027-01-08",
+      )
+    }
+  })
+}
+
+test "yesterday's date has to be earlier, but only with --arrived" with scenarios {
+  with_tool(() => {
+    agree_on_start("2027-01-04")
+    write_file("today", dated("2027-01-11", tuesday_text))
+    by_counts = run_command("encode crew today").stdout
+    for date in ["2027-01-11", "2027-01-12"] {
+      write_file("other", dated(date, monday_text))
+      expect run_command("encode crew today --yesterday other --arrived")
+        == stopped(2, "yesterday's sheet has to have an earlier date than today's")
+      expect run_command("encode crew today --yesterday other").stdout == by_counts
+      expect run_command("decode crew --yesterday other", input: by_counts)
+        == CommandResult { stdout: dated("2027-01-11", tuesday_printed) }
+    }
+  })
+}

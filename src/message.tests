@@ -111,7 +111,7 @@ test "the shorter kind is sent, and comes back" (today: DrawnSheet, other: Drawn
 test "changes are refused without yesterday's sheet, or if any one cell of it differs" {
   crew = small_crew()
   text = write(typical(), crew, typical())
-  expect decode(text, crew, none) fails Refusal.needs_yesterday
+  expect decode(text, crew, none) fails Refusal.needs_yesterday(none)
 
   cells: List<Cell> = [Cell.absent] + List.filled_by(100, count => Cell.sheared(count))
   for at in 0..9 {
@@ -119,7 +119,7 @@ test "changes are refused without yesterday's sheet, or if any one cell of it di
       var other = typical()
       other.rows[at / 3][at % 3] = cell
       if other != typical() {
-        expect decode(text, crew, other) fails Refusal.wrong_yesterday
+        expect decode(text, crew, other) fails Refusal.wrong_yesterday(none)
       }
     }
   }
@@ -133,4 +133,51 @@ test "a start that differs is noticed" {
   text = encode(Sheet { ..typical(), day: 3 }, dated_crew(), none)
   start = calendar.parse_start(each("2027-01-05", "2027-02-04", "2028-01-04", "none"))
   expect decode(text, Agreement { ..small_crew(), start }, none) fails Refusal.damaged
+}
+
+fn typical_on(day: Day) -> Sheet { Sheet { ..typical(), day } }
+
+test "changes come back against any earlier date, and are refused against another" (
+  today: DrawnSheet,
+  other: DrawnSheet,
+  a: Day,
+  b: Day,
+  wrong: Day,
+) {
+  (earlier, day) = if a == b { (Day(0), Day(max(a, 1))) } else { (min(a, b), max(a, b)) }
+  crew = Agreement { ..dated_crew(), max_length: 2000 }
+  text = write(today.on(day), crew, other.on(earlier))
+  expect decode(text, crew, other.on(earlier)) == today.on(day)
+  expect decode(text, crew, none) fails Refusal.needs_yesterday(earlier)
+  if wrong != earlier {
+    expect decode(text, crew, other.on(wrong)) fails Refusal.wrong_yesterday(earlier)
+  }
+}
+
+test "changes that are said to be for day 0 are damage" {
+  crew = dated_crew()
+  number = 1 + check.of_agreement(crew) + check.radix * day_radix
+  text = crew.alphabet.write(Nat.from_u64(u64(number)))
+  expect decode(text, crew, each(none, some(typical_on(0)))) fails Refusal.damaged
+}
+
+test "a slip in a dated message of either kind is caught" {
+  crew = dated_crew()
+  text = write(typical_on(each(8, 365)), crew, each(none, some(typical_on(7))))
+  expect decode(text[..text.size - 1], crew, typical_on(7)) fails Refusal.damaged
+  for at in 0..text.size {
+    for character in crew.alphabet.characters {
+      var mistyped = copy text
+      mistyped[at] = character
+      if mistyped != text {
+        expect decode(mistyped, crew, typical_on(7)) fails Refusal.damaged
+      }
+    }
+
+    var swapped = copy text
+    swapped.swap(at, max(at - 1, 0))
+    if swapped != text {
+      expect decode(swapped, crew, typical_on(7)) fails Refusal.damaged
+    }
+  }
 }

@@ -39,7 +39,8 @@ pub fn changes_need_yesterday(sheet: Sheet, agreement: Agreement, yesterday: She
   claim result
 
   text = write(sheet, agreement, yesterday)
-  text.size > agreement.max_length or outcome(text, agreement, none) == :refused(:needs_yesterday)
+  text.size > agreement.max_length
+    or outcome(text, agreement, none) == :refused(:needs_yesterday(yesterday.day))
 }
 
 // Nor is it read against a sheet that differs from the crew's in one cell.
@@ -59,7 +60,7 @@ pub fn wrong_cell_is_refused(
   proof check.one_cell_changes_check(yesterday, at_office, at, period, yesterday.rows.size)
   text = write(sheet, agreement, yesterday)
   text.size > agreement.max_length
-    or outcome(text, agreement, at_office) == :refused(:wrong_yesterday)
+    or outcome(text, agreement, at_office) == :refused(:wrong_yesterday(yesterday.day))
 }
 
 // A message of either kind is refused if it has one wrong character, two neighbors swapped or its

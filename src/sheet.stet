@@ -21,6 +21,15 @@ pub fn Sheet.fits(self, agreement: Agreement) -> Bool {
     and (@day is none) == (agreement.start is none)
 }
 
+// Any earlier date will do for yesterday, since crews take days off. With no dates, any sheet will.
+pub fn Sheet.follows(self, yesterday: Sheet?) -> Bool {
+  if yesterday is some(base) and base.day is some(earlier) and @day is some(day) {
+    return earlier < day
+  }
+
+  true
+}
+
 // The lines may be in any order. A shearer with no line is a mistake, and isn't taken to be absent.
 pub fn parse(text: Str, agreement: Agreement) -> Sheet {
   claim never panics

@@ -4,6 +4,7 @@
 Both ends may hold different copies of the program, so the model mustn't change to suit it. It goes
 from the text of the files to the text that's printed, and counts sheets by the usual table.
 """
+import datetime
 import itertools
 import os
 import random
@@ -52,6 +53,8 @@ def agreement_check(crew):
     values = [crew["periods"], crew["change"], len(crew["alphabet"]), *crew["alphabet"].encode()]
     for name, low, high in crew["shearers"]:
         values += [len(name.encode()), *name.encode(), low, high]
+    if "start" in crew:
+        values.append(int(crew["start"].strftime("%Y%m%d")))
     return check(values)
 
 
@@ -68,10 +71,16 @@ def is_away(row):
     return set(row) == {ABSENT}
 
 
-def message(crew, today, yesterday):
-    fields = [agreement_check(crew), (yesterday is not None, 2)]
+def message(crew, today, yesterday, day=None, earlier_day=None):
+    """The days are today's and yesterday's, if the crew has a start."""
+    fields = [agreement_check(crew)]
+    if day is not None:
+        fields.append((day, 366))
+    fields.append((yesterday is not None, 2))
     if yesterday is not None:
         fields.append(check(0 if cell == ABSENT else cell + 1 for row in yesterday for cell in row))
+        if day is not None:
+            fields.append((earlier_day, day))
     base = yesterday or [[None] * crew["periods"]] * len(today)
 
     cells = [(cell, window(low, high, before, crew["change"]))
@@ -102,7 +111,15 @@ def message(crew, today, yesterday):
     return text
 
 
-def printed(crew, rows):
+def date_of(crew, day):
+    return crew["start"] + datetime.timedelta(days=day)
+
+
+def date_lines(crew, day):
+    return [] if day is None else [f"date: {date_of(crew, day)}\n"]
+
+
+def printed(crew, rows, day=None):
     def total(cells):
         return sum(cell for cell in cells if cell != ABSENT)
 
@@ -110,11 +127,12 @@ def printed(crew, rows):
         ending = "" if is_away(row) else f" = {total(row)}"
         return f"{name}: {' '.join(map(str, row))}{ending}\n"
 
-    lines = [line(name, row) for (name, _, _), row in zip(crew["shearers"], rows)]
+    lines = date_lines(crew, day)
+    lines += [line(name, row) for (name, _, _), row in zip(crew["shearers"], rows)]
     return "".join(lines) + line("# total", [total(period) for period in zip(*rows)])
 
 
-def handwritten(crew, rows):
+def handwritten(crew, rows, day):
     """The sheet as a person might write it: in any order, with comments and uneven spacing."""
     def gap():
         return rng.choice([" ", "  ", "\t"])
@@ -124,6 +142,7 @@ def handwritten(crew, rows):
 
     lines = [f"{gap()}{name}:{gap().join(map(word, row))}{gap()}"
              for (name, _, _), row in zip(crew["shearers"], rows)] + ["", "# Al: 1 2"]
+    lines += [gap() + line.strip() for line in date_lines(crew, day)]
     rng.shuffle(lines)
     return rng.choice(["", "\ufeff"]) + rng.choice(["\n", "\r\n"]).join(lines)
 
@@ -139,6 +158,12 @@ def draw_crew():
         "change": rng.choice([0, 1, 3, 6, 999]),
         "alphabet": "".join(rng.sample(VISIBLE_ASCII, rng.choice([2, 3, 10, 62, 94]))),
     }
+
+
+def draw_start():
+    first, last = datetime.date(2000, 1, 1), datetime.date(2999, 12, 31)
+    between = datetime.date.fromordinal(rng.randint(first.toordinal(), last.toordinal()))
+    return rng.choice([first, last, between, between, between])
 
 
 def draw_sheet(crew):
@@ -172,8 +197,8 @@ def encoded(crew, text):
     return (2, "", [True]) if len(crew["alphabet"]) in WEAK_SIZES else (0, text + "\n", [])
 
 
-def decoded(crew, rows):
-    return 0, printed(crew, rows), [True] if len(crew["alphabet"]) in WEAK_SIZES else []
+def decoded(crew, rows, day):
+    return 0, printed(crew, rows, day), [True] if len(crew["alphabet"]) in WEAK_SIZES else []
 
 
 def save(name, text):
@@ -181,23 +206,28 @@ def save(name, text):
         file.write(text.encode())
 
 
-def compare(crew, today, yesterday):
-    """Returns whether the changes were shorter."""
-    settings = "".join(f"{key}: {crew[key]}\n" for key in ["periods", "change", "alphabet"])
+def save_agreement(crew):
+    settings = "".join(f"{key}: {value}\n" for key, value in crew.items() if key != "shearers")
     roster = "".join(f"shearer: {name} {low}..{high}\n" for name, low, high in crew["shearers"])
     save("crew", f"length: 9999\n{settings}{roster}")
-    save("camp", handwritten(crew, yesterday))
-    save("office", printed(crew, yesterday))
 
-    by_counts, by_changes = message(crew, today, None), message(crew, today, yesterday)
+
+def compare(crew, today, yesterday, day=None, earlier_day=None):
+    """Returns whether the changes were shorter."""
+    save_agreement(crew)
+    save("camp", handwritten(crew, yesterday, earlier_day))
+    save("office", printed(crew, yesterday, earlier_day))
+
+    by_counts = message(crew, today, None, day)
+    by_changes = message(crew, today, yesterday, day, earlier_day)
     shorter = min(by_counts, by_changes, key=len)
-    sheet, case = handwritten(crew, today), (crew, today, yesterday)
+    sheet, case = handwritten(crew, today, day), (crew, today, yesterday, day, earlier_day)
     assert tally("encode", "crew", "-", text=sheet) == encoded(crew, by_counts), case
     sent = tally("encode", "crew", "-", "--yesterday", "camp", "--arrived", text=sheet)
     assert sent == encoded(crew, shorter), case
-    assert tally("decode", "crew", text=by_counts) == decoded(crew, today), case
+    assert tally("decode", "crew", text=by_counts) == decoded(crew, today, day), case
     received = tally("decode", "crew", "--yesterday", "office", text=by_changes)
-    assert received == decoded(crew, today), case
+    assert received == decoded(crew, today, day), case
     return shorter == by_changes
 
 
@@ -210,6 +240,17 @@ def main():
 
     print(f"changes were shorter for {by_changes} of 300 sheets")
     assert 10 < by_changes < 290
+
+    by_changes = 0
+    for _ in range(200):
+        crew = {**draw_crew(), "start": draw_start()}
+        yesterday = draw_sheet(crew)
+        day = rng.choice([1, 365, rng.randint(1, 365)])
+        earlier_day = rng.choice([0, day - 1, rng.randrange(day)])
+        by_changes += compare(crew, draw_next_day(crew, yesterday), yesterday, day, earlier_day)
+
+    print(f"changes were shorter for {by_changes} of 200 dated sheets")
+    assert 5 < by_changes < 195
 
 
 if __name__ == "__main__":

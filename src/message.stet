@@ -39,7 +39,7 @@ pub fn Refusal.reason(self, agreement: Agreement) -> Text {
     :bad_character => "the message has a character that isn't in the agreed alphabet"
     :damaged => "the message is damaged, or was written under a different agreement"
     :needs_yesterday(day) => {
-      name = if agreement.date_of(day) is some(date) { "{date}" } else { "yesterday" }
+      name = name_of_yesterday(day, agreement)
       "the message has changes from {name}, so it needs --yesterday SHEET"
     }
     :wrong_yesterday(day) => {
@@ -54,13 +54,17 @@ pub fn Refusal.reason(self, agreement: Agreement) -> Text {
   }
 }
 
+pub fn name_of_yesterday(day: Day?, agreement: Agreement) -> Text {
+  if agreement.date_of(day) is some(date) { "{date}" } else { "yesterday" }
+}
+
 // All that a message of changes says about the sheet that they're from.
 pub data Stamp { check: Check, day: Day? }
 
 pub fn Stamp.of(sheet: Sheet) -> Stamp { Stamp { check: check.of_sheet(sheet), day: sheet.day } }
 
 // What can be read of a message without any other sheet. Absolute counts have no `base`.
-data Header { day: Day?, base: Stamp? }
+pub data Header { day: Day?, base: Stamp? }
 
 // `yesterday` is a sheet that the other end is known to have.
 pub fn encode(sheet: Sheet, agreement: Agreement, yesterday: Sheet?) -> List<u8> {
@@ -163,6 +167,11 @@ pub fn decode(text: [u8], agreement: Agreement, yesterday: Sheet?) -> Sheet {
   tally.unpack(reader, forecast_from(agreement, base), header.day) catch Malformed(_) {
     fail Refusal.damaged
   }
+}
+
+pub fn header_of(text: [u8], agreement: Agreement) -> Header {
+  var reader = open(text, agreement)
+  read_header(edit reader, agreement)
 }
 
 // Returns a reader of the fields that follow the agreement's check.

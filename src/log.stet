@@ -6,6 +6,10 @@ import ./sheet { Sheet }
 
 pub type Line = blank | read(Sheet) | unread(Problem)
 
+pub fn Line.sheet(self) -> Sheet? {
+  if self is :read(sheet) { sheet } else { none }
+}
+
 pub type Problem = refused(Refusal) | no_yesterday(Day?) | several_yesterdays(Day?)
 
 pub fn Problem.reason(self, agreement: Agreement) -> Text {

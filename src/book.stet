@@ -1,0 +1,75 @@
+// The shed's tally book, which has the one sheet that counts for each date.
+import ./calendar { Day }
+import ./log { Line, Problem }
+import ./sheet { Sheet }
+
+// There's an item for each day from the start to the log's latest, which is none if it's missing.
+pub data Book { days: List<Sheet?> } where days.size <= calendar.last_day + 1
+
+// A mistake in the numbers of the lines to keep.
+pub type BadKeep = no_text(Int) | different_sheets(Int, Int)
+
+// Every line that stands in the way of a book, in the log's order.
+pub data Unsettled { doubts: List<Doubt> }
+pub data Doubt { line_number: Int, cause: Cause }
+pub type Cause = unread(Problem) | disputed(Day)
+
+pub data NoMessage {}
+
+// `keep` has the numbers, from 1, of the lines whose sheets count in place of others for their
+// dates.
+pub fn compile(lines: [Line], keep: [Int]) -> Book {
+  kept = kept_sheets(lines, keep)
+  sheets = lines.filter_map(line => line.sheet())
+  doubts = find_doubts(lines, sheets, kept)
+  if not doubts.is_empty() { fail Unsettled { doubts } }
+
+  latest = sheets.filter_map(sheet => sheet.day).max() else fail NoMessage {}
+  Book { days: List.filled_by(latest + 1, day => first_on(day, kept) else first_on(day, sheets)) }
+}
+
+// A kept line that can't be read is passed over here, and is then one of the doubts.
+fn kept_sheets(lines: [Line], keep: [Int]) -> List<Sheet> {
+  for number in keep {
+    if not (1 <= number <= lines.size) or lines[number - 1] is :blank {
+      fail BadKeep.no_text(number)
+    }
+  }
+
+  for first in keep {
+    for second in keep {
+      if are_rivals(lines[first - 1], lines[second - 1]) {
+        fail BadKeep.different_sheets(first, second)
+      }
+    }
+  }
+
+  keep.filter_map(number => lines[number - 1].sheet())
+}
+
+fn are_rivals(a: Line, b: Line) -> Bool {
+  a is :read(first) and b is :read(second) and first.day == second.day and first != second
+}
+
+fn find_doubts(lines: [Line], sheets: [Sheet], kept: [Sheet]) -> List<Doubt> {
+  unsettled = List.filled_by(calendar.last_day + 1, day => is_unsettled(day, sheets, kept))
+  var doubts = List<Doubt>()
+  for at, line in lines {
+    cause: Cause = match line {
+      :unread(problem) => :unread(problem)
+      :read(sheet) if sheet.day is some(day) and unsettled[day] => :disputed(day)
+      :read(_) | :blank => continue
+    }
+
+    doubts.push(Doubt { line_number: at + 1, cause })
+  }
+
+  doubts
+}
+
+fn is_unsettled(day: Int, sheets: [Sheet], kept: [Sheet]) -> Bool {
+  first = first_on(day, sheets) else return false
+  first_on(day, kept) is none and sheets.any(sheet => sheet.day == day and sheet != first)
+}
+
+fn first_on(day: Int, sheets: [Sheet]) -> Sheet? { sheets.first_where(sheet => sheet.day == day) }

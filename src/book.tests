@@ -1,0 +1,53 @@
+import ./sheet { Count }
+
+fn sheet_on(day: Day, count: Count) -> Sheet { Sheet { rows: [[:sheared(count)]], day } }
+
+fn line_on(day: Day, count: Count) -> Line { :read(sheet_on(day, count)) }
+
+fn disputed(line_number: Int, day: Day) -> Doubt { Doubt { line_number, cause: :disputed(day) } }
+
+const garbled = Problem.refused(:damaged)
+
+test "each date counts once, from the start to the latest" {
+  expect compile([line_on(3, 7), :blank, line_on(1, 7), line_on(3, 7)], []).days
+    == [none, sheet_on(1, 7), none, sheet_on(3, 7)]
+  expect compile([line_on(365, 7)], []).days.size == 366
+}
+
+test "a log with no message has no book" {
+  expect compile(List.filled(each(0, 2), Line.blank), []) fails NoMessage {}
+}
+
+test "every line that can't be read or is disputed is named" {
+  lines: List<Line> = [
+    line_on(1, 7),
+    :unread(garbled),
+    line_on(0, 7),
+    :blank,
+    line_on(1, 8),
+    line_on(1, 7),
+  ]
+
+  unread = Doubt { line_number: 2, cause: :unread(garbled) }
+  expect compile(lines, each<List<Int>>([], [2], [3])) fails Unsettled {
+    doubts: [disputed(1, 1), unread, disputed(5, 1), disputed(6, 1)],
+  }
+
+  expect compile(lines, [5]) fails Unsettled { doubts: [unread] }
+}
+
+test "keeping a line settles its date, and no other" {
+  lines: List<Line> = [line_on(0, 7), line_on(0, 8), line_on(1, 7), line_on(1, 8), line_on(0, 8)]
+  expect compile(lines, [1, 4]).days == [sheet_on(0, 7), sheet_on(1, 8)]
+  expect compile(lines, [3, 5, 2, 2]).days == [sheet_on(0, 8), sheet_on(1, 7)]
+  expect compile(lines, [2]) fails Unsettled { doubts: [disputed(3, 1), disputed(4, 1)] }
+}
+
+test "a blank line, one that isn't there or two sheets for a date can't be kept" {
+  lines: List<Line> = [line_on(0, 7), :blank, line_on(0, 8), :unread(garbled)]
+  expect compile(lines, [3, 4, 1]) fails BadKeep.different_sheets(3, 1)
+
+  number = each(2, 0, -1, 5, Int.min_value(), Int.max_value())
+  expect compile(lines, [1, number]) fails BadKeep.no_text(number)
+  expect compile([], [number]) fails BadKeep.no_text(number)
+}

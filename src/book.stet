@@ -1,7 +1,8 @@
 // The shed's tally book, which has the one sheet that counts for each date.
-import ./calendar { Day }
+import ./agreement { Agreement }
+import ./calendar { Day, Start }
 import ./log { Line, Problem }
-import ./sheet { Sheet }
+import ./sheet { Sheet, sum_text }
 
 // There's an item for each day from the start to the log's latest, which is none if it's missing.
 pub data Book { days: List<Sheet?> } where days.size <= calendar.last_day + 1
@@ -73,3 +74,32 @@ fn is_unsettled(day: Int, sheets: [Sheet], kept: [Sheet]) -> Bool {
 }
 
 fn first_on(day: Int, sheets: [Sheet]) -> Sheet? { sheets.first_where(sheet => sheet.day == day) }
+
+pub fn Book.text(self, agreement: Agreement, start: Start) -> Text {
+  require @days.all(counted => counted?.fits(agreement) else true)
+
+  var text = ""
+  for day, counted in @days {
+    tallies = if counted is some(sheet) { tallies_of(sheet, agreement) } else { "missing" }
+    text.add("{calendar.date_of(start, day)}: {tallies}\n")
+  }
+
+  sheets = @days.filter_map(counted => counted)
+  for at, shearer in agreement.shearers {
+    text.add("{shearer.name}: {sum_text(sheets.flat_map(sheet => sheet.rows[at]))}\n")
+  }
+
+  total = sum_text(sheets.flat_map(sheet => sheet.cells()))
+  text.add("# total: {total}, days missing: {@days.size - sheets.size}\n")
+  text
+}
+
+fn tallies_of(sheet: Sheet, agreement: Agreement) -> Text {
+  require sheet.fits(agreement)
+
+  by_shearer = List.filled_by(sheet.rows.size, at => {
+    "{agreement.shearers[at].name} {sum_text(sheet.rows[at])}"
+  })
+
+  "{by_shearer.join(", ")} = {sum_text(sheet.cells())}"
+}

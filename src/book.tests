@@ -1,4 +1,4 @@
-import ./sheet { Count }
+import ./sheet { Cell, Count }
 
 fn sheet_on(day: Day, count: Count) -> Sheet { Sheet { rows: [[:sheared(count)]], day } }
 
@@ -50,4 +50,39 @@ test "a blank line, one that isn't there or two sheets for a date can't be kept"
   number = each(2, 0, -1, 5, Int.min_value(), Int.max_value())
   expect compile(lines, [1, number]) fails BadKeep.no_text(number)
   expect compile([], [number]) fails BadKeep.no_text(number)
+}
+
+fn printed(days: [Sheet?]) -> Text {
+  crew =
+    agreement.parse("periods: 2\nchange: 1\nstart: 2028-02-28\nshearer: Z 0..9\nshearer: A 0..9")
+  Book { days: copy days }.text(crew, crew.start else panic("it has one"))
+}
+
+test "a sum is a dash only if it covers nothing but absences" {
+  away = List.filled(2, Cell.absent)
+  nobody = Sheet { rows: [away, away], day: 0 }
+  expect printed([nobody]) == "2028-02-28: Z -, A - = -\nZ: -\nA: -\n# total: -, days missing: 0\n"
+
+  idle = Sheet { rows: [away, [:absent, :sheared(0)]], day: 2 }
+  expect printed([nobody, none, idle]) == """
+    2028-02-28: Z -, A - = -
+    2028-02-29: missing
+    2028-03-01: Z -, A 0 = 0
+    Z: -
+    A: 0
+    # total: 0, days missing: 1
+
+    """
+}
+
+test "a year of the largest counts adds up exactly" {
+  most = List.filled(2, Cell.sheared(Int.max_value()))
+  text = printed(List.filled_by(366, day => some(Sheet { rows: [most, most], day })))
+  expect text.ends_with("""
+    2029-02-27: Z 18446744073709551614, A 18446744073709551614 = 36893488147419103228
+    Z: 6751508330977695890724
+    A: 6751508330977695890724
+    # total: 13503016661955391781448, days missing: 0
+
+    """)
 }

@@ -21,6 +21,8 @@ pub fn Sheet.fits(self, agreement: Agreement) -> Bool {
     and (@day is none) == (agreement.start is none)
 }
 
+pub fn Sheet.cells(self) -> List<Cell> { @rows.flat_map(row => row) }
+
 // Any earlier date will do for yesterday, since crews take days off. With no dates, any sheet will.
 pub fn Sheet.follows(self, yesterday: Sheet?) -> Bool {
   if yesterday is some(base) and base.day is some(earlier) and @day is some(day) {
@@ -170,6 +172,11 @@ fn total(cells: [Cell]) -> i128 {
   claim result == sheep_in(cells)
 
   cells.sum(cell => cell.sheep())
+}
+
+// A sum of nothing but absences is a dash, since 0 would look like work.
+pub fn sum_text(cells: [Cell]) -> Text {
+  if cells.all(cell => cell is :absent) { "-" } else { "{total(cells)}" }
 }
 
 // `parse` reads this back, so today's output can be tomorrow's "yesterday". A shearer who was

@@ -10,10 +10,30 @@ pub data Book { days: List<Sheet?> } where days.size <= calendar.last_day + 1
 // A mistake in the numbers of the lines to keep.
 pub type BadKeep = no_text(Int) | different_sheets(Int, Int)
 
+pub fn BadKeep.reason(self) -> Text {
+  match self {
+    :no_text(number) => "can't keep line {number}, which is blank or isn't there"
+    :different_sheets(first, second) => {
+      "can't keep both line {first} and line {second}, which are different sheets for one date"
+    }
+  }
+}
+
 // Every line that stands in the way of a book, in the log's order.
 pub data Unsettled { doubts: List<Doubt> }
 pub data Doubt { line_number: Int, cause: Cause }
 pub type Cause = unread(Problem) | disputed(Day)
+
+pub fn Doubt.reason(self, agreement: Agreement, start: Start) -> Text {
+  why = match @cause {
+    :unread(problem) => problem.reason(agreement)
+    :disputed(day) => {
+      "the sheets for {calendar.date_of(start, day)} are in dispute. Choose one with --keep"
+    }
+  }
+
+  "line {@line_number}: {why}"
+}
 
 pub data NoMessage {}
 

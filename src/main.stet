@@ -4,7 +4,9 @@ import io
 import system
 import unicode
 import ./agreement { Agreement }
+import ./book { BadKeep, NoMessage, Unsettled }
 import ./entries { Mistake }
+import ./log
 import ./message { Refusal, TooLong }
 import ./ranking
 import ./sheet { Sheet }
@@ -15,6 +17,8 @@ type Command =
   | encode(agreement: cli.File, sheet: cli.FileOrDash, Encode)
   // print the sheet for a message, which is read from standard input if it's left out
   | decode(agreement: cli.File, message: cli.AnyText?, Decode)
+  // print the tally book for a log of messages, which is standard input if it's left out
+  | book(agreement: cli.File, log: cli.FileOrDash?, Book)
 
 data Encode {
   yesterday: cli.File?,  // yesterday's sheet, which is used only with --arrived
@@ -25,9 +29,14 @@ data Decode {
   yesterday: cli.File?,  // yesterday's sheet, in case the message has changes from it
 }
 
+data Book {
+  keep: List<Int>,  // settle a dispute for the sheet on line N. This may be repeated
+}
+
 Command is cli.Cli
 Encode is cli.Cli { yesterday as "--yesterday SHEET" }
 Decode is cli.Cli { yesterday as "--yesterday SHEET" }
+Book is cli.Cli { keep as "--keep N" }
 
 // Why a run ends early.
 data Stop { exit_code: u8, reason: Text }
@@ -81,10 +90,11 @@ fn read_yesterday(file: cli.File?, agreed: Agreement) -> Sheet? {
   read_sheet((try file).path(), agreed)
 }
 
+// A byte that isn't UTF-8 is damage. It becomes U+FFFD, which no alphabet has.
+fn read_received(path: Path?) -> Text { read_bytes(path).utf8_lossy() }
+
 // An alphabet has only visible characters, so any others were added on the way, and are dropped.
-fn read_message(given: Text?) -> Text {
-  // A byte that isn't UTF-8 is damage. It becomes U+FFFD, which no alphabet has.
-  received = given else read_bytes(none).utf8_lossy()
+fn message_in(received: Str) -> Text {
   var visible = ""
   for character in received.chars {
     if not character.is_space() and not unicode.is_default_ignorable(character) {
@@ -154,20 +164,45 @@ fn decode(agreed: Agreement, given: Text?, options: Decode) {
   }
 
   yesterday = read_yesterday(options.yesterday, agreed)
-  text = read_message(given)
+  text = message_in(given else read_received(none))
   today = message.decode(text, agreed, yesterday) catch Refusal(refusal) {
     fail Stop { exit_code: exit_refused, reason: refusal.reason(agreed) }
   }
 
-  // The warning comes first, since a closed pipe ends the program partway through the sheet.
+  warn_if_weak(agreed)
+  print(today.text(agreed))
+}
+
+fn make_book(agreed: Agreement, log_path: Path?, options: Book) {
+  start = agreed.start else fail Stop {
+    exit_code: exit_bad_input,
+    reason: "a book needs an agreement with a start date",
+  }
+
+  texts = read_received(log_path).lines().map(line => message_in(line))
+  compiled = book.compile(log.read(texts, agreed), options.keep) catch e {
+    fail match e {
+      BadKeep(mistake) => Stop { exit_code: exit_bad_input, reason: mistake.reason() }
+      NoMessage(_) => Stop { exit_code: exit_refused, reason: "the log has no message" }
+      Unsettled(unsettled) => {
+        for doubt in unsettled.doubts { io.print_error("tally: {doubt.reason(agreed, start)}") }
+        Stop { exit_code: exit_refused, reason: "there's no book until all of that is settled" }
+      }
+    }
+  }
+
+  warn_if_weak(agreed)
+  print(compiled.text(agreed, start))
+}
+
+// Call this before printing, since a closed pipe ends the program partway through the output.
+fn warn_if_weak(agreed: Agreement) {
   if agreed.alphabet.is_weak() {
     io.print_error(
       "tally: warning: an alphabet of {agreed.alphabet.characters.size} characters is weak, "
         + "so a typo may have got through"
     )
   }
-
-  print(today.text(agreed))
 }
 
 fn run(command: Command) {
@@ -182,6 +217,9 @@ fn run(command: Command) {
     }
     :decode(agreement_file, given, options) => {
       decode(read_agreement(agreement_file.path()), given?.text(), options)
+    }
+    :book(agreement_file, log_file, options) => {
+      make_book(read_agreement(agreement_file.path()), log_file?.path(), options)
     }
   }
 }

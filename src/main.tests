@@ -354,3 +354,115 @@ test "yesterday's date has to be earlier, but only with --arrived" with scenario
     }
   })
 }
+
+const three_shearers = """
+  periods: 4
+  change: 5
+  start: 2027-01-04
+  shearer: Aroha 35..70
+  shearer: Bill 30..65
+  shearer: Tui 5..30
+
+  """
+
+// Line 4 corrects line 1, and line 2 is the next day's.
+const corrected_log = "db81CeOTm9k4\n8N1j5tdpud32vj4\n\n9WdEWmChRnm5\n"
+
+fn unsettled(reasons: [Str]) -> CommandResult {
+  named = reasons.map(reason => "{reason}\ntally: ").join("")
+  stopped(1, "{named}there's no book until all of that is settled")
+}
+
+test "the book has each date once, whatever the texts went through" with scenarios {
+  with_tool(() => {
+    write_file("crew", three_shearers)
+    texts = "LUZUOsMm1uB\nSJM3qexvdfc4\n\nN2rvGB691\nKfcC0\ndb81CeOTm9k4\nSJM3qexvdfc4\n"
+    write_file("texts", texts)
+    printed = CommandResult {
+      stdout: """
+        2027-01-04: Aroha 221, Bill -, Tui 70 = 291
+        2027-01-05: Aroha 221, Bill -, Tui 71 = 292
+        2027-01-06: missing
+        2027-01-07: Aroha 220, Bill -, Tui 0 = 220
+        2027-01-08: Aroha -, Bill -, Tui - = -
+        Aroha: 662
+        Bill: -
+        Tui: 141
+        # total: 803, days missing: 1
+
+        """,
+    }
+
+    expect run_command("book crew texts") == printed
+    expect run_command("book crew -", input: texts.lines().reversed().join("\n")) == printed
+
+    pasted = "\u{feff}" + texts.replace("\n", " \u{200b}\r\n").replace("c", "\u{a0}c")
+    expect run_command("book crew", input: pasted) == printed
+  })
+}
+
+test "a correction is a dispute until a line is kept" with scenarios {
+  with_tool(() => {
+    write_file("crew", three_shearers)
+    dispute = "the sheets for 2027-01-05 are in dispute. Choose one with --keep"
+    expect run_command("book crew", input: corrected_log)
+      == unsettled(["line 1: {dispute}", "line 4: {dispute}"])
+    expect run_command("book crew --keep 4", input: corrected_log) == CommandResult {
+      stdout: """
+        2027-01-04: missing
+        2027-01-05: Aroha 231, Bill -, Tui 71 = 302
+        2027-01-06: Aroha 222, Bill 183, Tui 71 = 476
+        Aroha: 453
+        Bill: 183
+        Tui: 142
+        # total: 778, days missing: 1
+
+        """,
+    }
+
+    expect run_command("book crew --keep 1 --keep 4", input: corrected_log)
+      == stopped(2, "can't keep both line 1 and line 4, which are different sheets for one date")
+    for number in [-1, 0, 3, 5] {
+      expect run_command("book crew --keep {number}", input: corrected_log)
+        == stopped(2, "can't keep line {number}, which is blank or isn't there")
+    }
+  })
+}
+
+test "there's no book without a start, a message or every line" with scenarios {
+  with_tool(() => {
+    expect run_command("book crew", input: "{tuesday_by_counts}\n")
+      == stopped(2, "a book needs an agreement with a start date")
+
+    write_file("crew", three_shearers)
+    expect run_command("book crew missing") == stopped(2, "missing: no such file or folder")
+    for empty in ["", "\n \u{feff}\r\n"] {
+      expect run_command("book crew", input: empty) == stopped(1, "the log has no message")
+    }
+
+    damaged = concat(["# texts\nKfcC", [u8(0xe2)], "\nKfcC0\n\nKfCc0\n8N1j5tdpud32vj4"])
+    expect run_command("book crew", input: damaged) == unsettled([
+      "line 1: the message has a character that isn't in the agreed alphabet",
+      "line 2: the message has a character that isn't in the agreed alphabet",
+      "line 5: the message is damaged, or was written under a different agreement",
+      "line 6: the message has changes from a sheet for 2027-01-05, which the log doesn't have",
+    ])
+  })
+}
+
+test "a book in a weak alphabet comes with one warning, and # starts no comment" with scenarios {
+  with_tool(() => {
+    weak = "periods: 1\nchange: 2\nstart: 2027-01-04\nalphabet: #x\nshearer: A 0..9"
+    write_file("crew", weak)
+    agreed = agreement.parse(weak)
+    text = message.encode(sheet.parse("date: 2027-01-04\nA: 7", agreed), agreed, none).utf8_lossy()
+    expect text.starts_with("#")
+    expect run_command("book crew", input: "{text}\n{text}") == CommandResult {
+      stdout: "2027-01-04: A 7 = 7\nA: 7\n# total: 7, days missing: 0\n",
+      stderr: warning_for(2),
+    }
+
+    expect run_command("book crew", input: "{text}\n?")
+      == unsettled(["line 2: the message has a character that isn't in the agreed alphabet"])
+  })
+}

@@ -30,7 +30,7 @@ data Decode {
 }
 
 data Book {
-  keep: List<Int>,  // settle a dispute for the sheet on line N. This may be repeated
+  keep: List<Int>,  // settle a dispute for the sheet on line N
 }
 
 Command is cli.Cli

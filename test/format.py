@@ -58,6 +58,10 @@ def agreement_check(crew):
     return check(values)
 
 
+def sheet_check(rows):
+    return check(0 if cell == ABSENT else cell + 1 for row in rows for cell in row)
+
+
 def window(low, high, before, change):
     """The counts that aren't escaped, in the order of their digits."""
     counts = list(range(low, high + 1))
@@ -78,7 +82,7 @@ def message(crew, today, yesterday, day=None, earlier_day=None):
         fields.append((day, 366))
     fields.append((yesterday is not None, 2))
     if yesterday is not None:
-        fields.append(check(0 if cell == ABSENT else cell + 1 for row in yesterday for cell in row))
+        fields.append(sheet_check(yesterday))
         if day is not None:
             fields.append((earlier_day, day))
     base = yesterday or [[None] * crew["periods"]] * len(today)

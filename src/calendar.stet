@@ -20,7 +20,13 @@ pub fn date_of(start: Start, day: Day) -> Date {
 
 // Returns none unless the text is a real date from the start to the last day.
 pub fn parse_day(start: Start, text: Str) -> Day? {
+  claim every day: Day { (result == day) == says_day(text, start, day) }
+
   Day.of(time.days_between(start, try Date.parse(text)))
+}
+
+pub spec fn says_day(text: [u8], start: Start, day: Day) -> Bool {
+  time.parsed_date(text) is some(date) and time.epoch_day(date) == time.epoch_day(start) + day
 }
 
 test "days are counted over a leap day and past the last year for a start" {

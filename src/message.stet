@@ -117,7 +117,11 @@ fn write(sheet: Sheet, agreement: Agreement, base: Sheet?) -> List<u8> {
 
   claim has_right_check(result, agreement)
   claim has_changes(result, agreement) == (base is not none)
-  claim if base is some(yesterday) { base_check(result, agreement) == check.of_sheet(yesterday) }
+  claim day_in(result, agreement) == sheet.day
+  claim if base is some(yesterday) {
+    base_check(result, agreement) == check.of_sheet(yesterday)
+      and base_day(result, agreement) == yesterday.day
+  }
 
   var writer = Writer.new()
   writer.put(check.of_agreement(agreement), check.radix)
@@ -152,14 +156,19 @@ pub fn decode(text: [u8], agreement: Agreement, yesterday: Sheet?) -> Sheet {
     }
   }
 
-  // Nothing is read unless its check is right, and changes need a sheet that has theirs.
-  spec is_of_changes = is_intact(text, agreement) and has_changes(text, agreement)
+  // Nothing is read unless its check is right, and changes need a sheet that has their check
+  // and their day.
+  spec is_of_changes =
+    is_intact(text, agreement) and has_changes(text, agreement) and day_in(text, agreement) != 0
   claim if succeeds { is_intact(text, agreement) }
   claim (fails :needs_yesterday(_)) == (is_of_changes and yesterday is none)
   claim (fails :wrong_yesterday(_))
     == (is_of_changes
       and yesterday is some(given)
-      and check.of_sheet(given) != base_check(text, agreement))
+      and (check.of_sheet(given) != base_check(text, agreement)
+        or given.day != base_day(text, agreement)))
+  claim if fails :needs_yesterday(day) { day == base_day(text, agreement) }
+  claim if fails :wrong_yesterday(day) { day == base_day(text, agreement) }
 
   var reader = open(text, agreement)
   header = read_header(edit reader, agreement)

@@ -14,7 +14,7 @@ pub fn counts_come_back(sheet: Sheet, agreement: Agreement, at_office: Sheet?) -
 
 // So do changes, if both ends have the same sheet for yesterday.
 pub fn changes_come_back(sheet: Sheet, agreement: Agreement, yesterday: Sheet) -> Bool {
-  proved require sheet.fits(agreement) and yesterday.fits(agreement)
+  proved require sheet.fits(agreement) and yesterday.fits(agreement) and sheet.follows(yesterday)
 
   claim succeeds and result
 
@@ -34,7 +34,7 @@ pub fn counts_ignore_yesterday(text: [u8], agreement: Agreement, yesterday: Shee
 
 // A message of changes is never read without a sheet for yesterday.
 pub fn changes_need_yesterday(sheet: Sheet, agreement: Agreement, yesterday: Sheet) -> Bool {
-  proved require sheet.fits(agreement) and yesterday.fits(agreement)
+  proved require sheet.fits(agreement) and yesterday.fits(agreement) and sheet.follows(yesterday)
 
   claim result
 
@@ -53,11 +53,29 @@ pub fn wrong_cell_is_refused(
   period: Int,
 ) -> Bool {
   proved require sheet.fits(agreement) and yesterday.fits(agreement) and at_office.fits(agreement)
-  proved require check.differ_in_one_cell(yesterday, at_office, at, period)
+  proved require sheet.follows(yesterday)
+    and check.differ_in_one_cell(yesterday, at_office, at, period)
 
   claim result
 
   proof check.one_cell_changes_check(yesterday, at_office, at, period, yesterday.rows.size)
+  text = write(sheet, agreement, yesterday)
+  text.size > agreement.max_length
+    or outcome(text, agreement, at_office) == :refused(:wrong_yesterday(yesterday.day))
+}
+
+// Nor against a sheet of another date, even with the same counts. The refusal has the crew's date.
+pub fn wrong_date_is_refused(
+  sheet: Sheet,
+  agreement: Agreement,
+  yesterday: Sheet,
+  at_office: Sheet,
+) -> Bool {
+  proved require sheet.fits(agreement) and yesterday.fits(agreement) and at_office.fits(agreement)
+  proved require sheet.follows(yesterday) and at_office.day != yesterday.day
+
+  claim result
+
   text = write(sheet, agreement, yesterday)
   text.size > agreement.max_length
     or outcome(text, agreement, at_office) == :refused(:wrong_yesterday(yesterday.day))
@@ -75,6 +93,7 @@ pub fn slip_is_refused(
 ) -> ProofOnly<Bool> {
   proved require sheet.fits(agreement)
     and is_usable(base, agreement)
+    and sheet.follows(base)
     and is_usable(at_office, agreement)
 
   claim result
@@ -107,23 +126,53 @@ spec fn has_right_check(text: [u8], agreement: Agreement) -> Bool {
   number.value >= 0 and packing.lowest(number, check.radix) == check.of_agreement(agreement)
 }
 
+spec fn after_check(text: [u8], agreement: Agreement) -> Number {
+  packing.higher(number_in(text, agreement), check.radix)
+}
+
+spec fn day_in(text: [u8], agreement: Agreement) -> Int? {
+  if agreement.start is none { return none }
+  packing.lowest(after_check(text, agreement), day_radix)
+}
+
+spec fn after_day(text: [u8], agreement: Agreement) -> Number {
+  rest = after_check(text, agreement)
+  if agreement.start is none { rest } else { packing.higher(rest, day_radix) }
+}
+
 spec fn has_changes(text: [u8], agreement: Agreement) -> Bool {
-  packing.lowest(packing.higher(number_in(text, agreement), check.radix), 2) == 1
+  packing.lowest(after_day(text, agreement), 2) == 1
 }
 
 // The check of the sheet that the text has changes from.
 spec fn base_check(text: [u8], agreement: Agreement) -> Int {
-  after_flag = packing.higher(packing.higher(number_in(text, agreement), check.radix), 2)
-  packing.lowest(after_flag, check.radix)
+  packing.lowest(packing.higher(after_day(text, agreement), 2), check.radix)
 }
 
-spec fn with_header(agreement: Agreement, base: Sheet?, body: Number) -> Number {
-  rest = match base {
-    some(yesterday) => with_flag(true, with_digit(check.of_sheet(yesterday), check.radix, body))
-    none => with_flag(false, body)
+// The day of that sheet. There's none if there are no dates, or if the text is for day 0.
+spec fn base_day(text: [u8], agreement: Agreement) -> Int? {
+  day = try day_in(text, agreement)
+  if day <= 0 { return none }
+  packing.lowest(packing.higher(packing.higher(after_day(text, agreement), 2), check.radix), day)
+}
+
+spec fn with_header(agreement: Agreement, day: Day?, base: Sheet?, body: Number) -> Number {
+  with_digit(check.of_agreement(agreement), check.radix, with_day(day, with_base(day, base, body)))
+}
+
+spec fn with_day(day: Day?, rest: Number) -> Number {
+  if day is some(today) { with_digit(today, day_radix, rest) } else { rest }
+}
+
+spec fn with_base(day: Day?, base: Sheet?, body: Number) -> Number {
+  yesterday = base else return with_flag(false, body)
+  rest = if yesterday.day is some(earlier) and day is some(today) {
+    with_digit(earlier, today, body)
+  } else {
+    body
   }
 
-  with_digit(check.of_agreement(agreement), check.radix, rest)
+  with_flag(true, with_digit(check.of_sheet(yesterday), check.radix, rest))
 }
 
 spec fn is_permitted(text: [u8], agreement: Agreement) -> Bool {
@@ -145,5 +194,7 @@ spec fn carries(
   is_permitted(text, agreement)
     and number.value >= 0
     and forecast.fits(sheet)
-    and number == with_header(agreement, base, tally.sheet_number(sheet, forecast))
+    and (sheet.day is none) == (agreement.start is none)
+    and sheet.follows(base)
+    and number == with_header(agreement, sheet.day, base, tally.sheet_number(sheet, forecast))
 }

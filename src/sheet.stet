@@ -48,7 +48,10 @@ pub fn parse(text: Str, agreement: Agreement) -> Sheet {
   var rows = List.filled(agreement.shearers.size, List<Cell>())
   for done, entry in written {
     invariant rows.size == agreement.shearers.size
-    invariant every i in 0..done { is_line_of(lines[i], rows, agreement) }
+    invariant every i in 0..done {
+      is_date_line(lines[i], agreement) or is_line_of(lines[i], rows, agreement)
+    }
+
     invariant every i in 0..done {
       every j in 0..i { label_of(lines[i]) != label_of(lines[j]) }
     }
@@ -84,6 +87,16 @@ pub fn parse(text: Str, agreement: Agreement) -> Sheet {
 }
 
 fn parse_day(written: [Entry], start: Start) -> Day {
+  claim if succeeds {
+    any at in 0..written.size { is_only_date(written, at, start, result) }
+  }
+
+  claim every day: Day {
+    every at in 0..written.size {
+      if is_only_date(written, at, start, day) { succeeds and result == day }
+    }
+  }
+
   at = written.find_where(entry => entry.label == calendar.label)
     else fail Mistake { message: "there's no line for the date, as in date: {start}" }
 
@@ -188,9 +201,15 @@ pub fn Sheet.text(self, agreement: Agreement) -> Text {
 
   spec var lines: List<List<u8>> = []
   var text = ""
-  if agreement.date_of(@day) is some(date) { text.add("{date_line(date)}\n") }
+  spec var heading: List<List<u8>> = []
+  if agreement.start is some(start) and @day is some(day) {
+    line = date_line(start, day)
+    text.add("{line}\n")
+    spec heading = [line.bytes]
+  }
+
   for at, row in @rows {
-    invariant lines.size == at and text == joined_lines(lines)
+    invariant lines.size == at and text == joined_lines(heading + lines)
     invariant if agreement.has_usable_names() {
       every i in 0..at {
         is_printed_line(lines[i], agreement.shearers[i].name, @rows[i])
@@ -206,14 +225,21 @@ pub fn Sheet.text(self, agreement: Agreement) -> Text {
   totals = totals_line(by_period)
   text.add("{totals}\n")
   proof if agreement.has_usable_names() {
-    printed_lines_are_read(text, lines, totals)
-    printed_lines_say_sheet(self, lines, agreement)
+    printed_lines_are_read(text, heading + lines, totals)
+    printed_lines_say_sheet(self, heading, lines, agreement)
   }
 
   text
 }
 
-fn date_line(date: Date) -> Text { "{calendar.label}: {date}" }
+fn date_line(start: Start, day: Day) -> Text {
+  claim is_kept(result) and result.has(':') and label_of(result) == calendar.label
+  claim calendar.says_day(value_of(result), start, day)
+
+  date = calendar.date_of(start, day)
+  proof date_is_read(start, day, date)
+  "{calendar.label}: {date}"
+}
 
 fn row_line(name: Str, row: [Cell]) -> Text {
   claim if is_usable_name(name) and row.size > 0 { is_printed_line(result, name, row) }

@@ -1,7 +1,7 @@
 // What it means for a text to say a sheet, and why a printed sheet does.
 part of sheet
 
-// A printed sheet is read back with the same counts and absences.
+// A printed sheet is read back with the same date, counts and absences.
 pub fn printed_sheet_comes_back(sheet: Sheet, agreement: Agreement) -> Bool {
   proved require sheet.fits(agreement) and agreement.has_usable_names()
 
@@ -10,16 +10,38 @@ pub fn printed_sheet_comes_back(sheet: Sheet, agreement: Agreement) -> Bool {
   parse(sheet.text(agreement), agreement) == sheet
 }
 
-// Each shearer has just one of these lines, and it says that shearer's row.
+// Each shearer has just one of these lines, and it says that shearer's row. So does the date, if
+// there is one.
 pub spec fn Sheet.is_written_in(self, lines: [[u8]], agreement: Agreement) -> Bool {
   @fits(agreement)
-    and (every line in lines { is_line_of(line, @rows, agreement) })
+    and @has_date_in(lines, agreement)
+    and (every line in lines {
+      is_date_line(line, agreement) or is_line_of(line, @rows, agreement)
+    })
     and (every at in 0..@rows.size {
       any line in lines { shearer_on(line, agreement) == at }
     })
     and every i in 0..lines.size {
       every j in 0..i { label_of(lines[i]) != label_of(lines[j]) }
     }
+}
+
+spec fn Sheet.has_date_in(self, lines: [[u8]], agreement: Agreement) -> Bool {
+  start = agreement.start else return true
+  day = @day else return false
+  any line in lines {
+    is_date_line(line, agreement) and calendar.says_day(value_of(line), start, day)
+  }
+}
+
+spec fn is_date_line(line: [u8], agreement: Agreement) -> Bool {
+  agreement.start is not none and line.has(':') and label_of(line) == calendar.label
+}
+
+spec fn is_only_date(written: [Entry], at: Int, start: Start, day: Day) -> Bool {
+  0 <= at < written.size
+    and calendar.says_day(written[at].value, start, day)
+    and every i, entry in written { (entry.label == calendar.label) == (i == at) }
 }
 
 spec fn is_line_of(line: [u8], rows: [List<Cell>], agreement: Agreement) -> Bool {
@@ -31,6 +53,7 @@ spec fn is_line_of(line: [u8], rows: [List<Cell>], agreement: Agreement) -> Bool
 }
 
 spec fn shearer_on(line: [u8], agreement: Agreement) -> Int? {
+  if is_date_line(line, agreement) { return none }
   agreement.shearers.find_where(shearer => shearer.name == label_of(line))
 }
 
@@ -162,11 +185,35 @@ proof fn no_line_is_dropped(lines: [[u8]]) {
   }
 }
 
-proof fn printed_lines_say_sheet(sheet: Sheet, lines: [[u8]], agreement: Agreement) {
+proof fn date_is_read(start: Start, day: Day, date: Date) {
+  require time.epoch_day(date) == time.epoch_day(start) + day
+
+  spec line = "date: " + time.date_text(date)
+  claim is_kept(line) and line.has(':') and label_of(line) == calendar.label
+  claim calendar.says_day(value_of(line), start, day)
+
+  time.date_text_round_trip(date, time.date_text(date))
+  line_has_parts(calendar.label, time.date_text(date))
+}
+
+// `heading` is the date's line, if there is one.
+spec fn is_printed_heading(heading: [[u8]], sheet: Sheet, agreement: Agreement) -> Bool {
+  heading.size == Int(agreement.start is not none)
+    and sheet.has_date_in(heading, agreement)
+    and every line in heading { is_kept(line) and is_date_line(line, agreement) }
+}
+
+proof fn printed_lines_say_sheet(
+  sheet: Sheet,
+  heading: [[u8]],
+  lines: [[u8]],
+  agreement: Agreement,
+) {
   require agreement.has_usable_names(), sheet.fits(agreement), lines.size == sheet.rows.size
+  require is_printed_heading(heading, sheet, agreement)
   require every i, line in lines {
     is_printed_line(line, agreement.shearers[i].name, sheet.rows[i])
   }
 
-  claim sheet.is_written_in(lines, agreement)
+  claim sheet.is_written_in(heading + lines, agreement)
 }

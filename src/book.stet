@@ -1,4 +1,6 @@
 // The shed's tally book, which has the one sheet that counts for each date.
+part book_proofs
+
 import ./agreement { Agreement }
 import ./calendar { Day, Start }
 import ./log { Line, Problem }
@@ -40,9 +42,34 @@ pub data NoMessage {}
 // `keep` has the numbers, from 1, of the lines whose sheets count in place of others for their
 // dates.
 pub fn compile(lines: [Line], keep: [Int]) -> Book {
+  require lines.all(line => line is not :read(Sheet { day: none, .. }))
+
+  claim (fails BadKeep(_)) == not can_keep(lines, keep)
+  claim succeeds
+    == (can_keep(lines, keep)
+      and is_settled(lines, keep)
+      and any line in lines { line is :read(_) })
+  claim if succeeds { result.is_of(lines, keep) }
+
+  // A refusal names just the lines that are in the way.
+  claim (fails Unsettled(_)) == (can_keep(lines, keep) and not is_settled(lines, keep))
+  claim if fails Unsettled(refusal) {
+    every number: Int {
+      (any doubt in refusal.doubts { doubt.line_number == number })
+        == (1 <= number <= lines.size and is_in_doubt(lines[number - 1], lines, keep))
+    }
+  }
+
   kept = kept_sheets(lines, keep)
-  sheets = lines.filter_map(line => line.sheet())
-  doubts = find_doubts(lines, sheets, kept)
+  sheets = sheets_in(lines)
+  unsettled = List.filled_by(calendar.last_day + 1, day => is_unsettled(day, sheets, kept))
+  prove every line in lines {
+    (cause_for(line, unsettled) is not none) == is_in_doubt(line, lines, keep)
+  }
+
+  doubts = find_doubts(lines, unsettled)
+  prove if doubts.is_empty() { is_settled(lines, keep) }
+  prove if not doubts.is_empty() { is_in_doubt(lines[doubts[0].line_number - 1], lines, keep) }
   if not doubts.is_empty() { fail Unsettled { doubts } }
 
   latest = sheets.filter_map(sheet => sheet.day).max() else fail NoMessage {}
@@ -51,6 +78,11 @@ pub fn compile(lines: [Line], keep: [Int]) -> Book {
 
 // A kept line that can't be read is passed over here, and is then one of the doubts.
 fn kept_sheets(lines: [Line], keep: [Int]) -> List<Sheet> {
+  claim succeeds == can_keep(lines, keep)
+  claim if succeeds {
+    every sheet: Sheet { result.has(sheet) == is_kept(sheet, lines, keep) }
+  }
+
   for number in keep {
     if not (1 <= number <= lines.size) or lines[number - 1] is :blank {
       fail BadKeep.no_text(number)
@@ -72,28 +104,59 @@ fn are_rivals(a: Line, b: Line) -> Bool {
   a is :read(first) and b is :read(second) and first.day == second.day and first != second
 }
 
-fn find_doubts(lines: [Line], sheets: [Sheet], kept: [Sheet]) -> List<Doubt> {
-  unsettled = List.filled_by(calendar.last_day + 1, day => is_unsettled(day, sheets, kept))
+fn sheets_in(lines: [Line]) -> List<Sheet> {
+  claim every sheet: Sheet { result.has(sheet) == lines.has(:read(sheet)) }
+
+  lines.filter_map(line => line.sheet())
+}
+
+// `unsettled` says of each day whether it's still in dispute.
+fn find_doubts(lines: [Line], unsettled: [Bool]) -> List<Doubt> {
+  require unsettled.size == calendar.last_day + 1
+
+  claim are_doubts_before(result, lines.size, lines, unsettled)
+
   var doubts = List<Doubt>()
   for at, line in lines {
-    cause: Cause = match line {
-      :unread(problem) => :unread(problem)
-      :read(sheet) if sheet.day is some(day) and unsettled[day] => :disputed(day)
-      :read(_) | :blank => continue
-    }
+    invariant are_doubts_before(doubts, at, lines, unsettled)
 
-    doubts.push(Doubt { line_number: at + 1, cause })
+    if cause_for(line, unsettled) is some(cause) {
+      doubts.push(Doubt { line_number: at + 1, cause })
+    }
   }
 
   doubts
 }
 
+fn cause_for(line: Line, unsettled: [Bool]) -> Cause? {
+  require unsettled.size == calendar.last_day + 1
+
+  match line {
+    :unread(problem) => :unread(problem)
+    :read(sheet) if sheet.day is some(day) and unsettled[day] => :disputed(day)
+    :read(_) | :blank => none
+  }
+}
+
 fn is_unsettled(day: Int, sheets: [Sheet], kept: [Sheet]) -> Bool {
+  claim every sheet in sheets {
+    if sheet.day == day {
+      result
+        == ((any other in sheets { other.day == day and other != sheet })
+          and every other in kept { other.day != day })
+    }
+  }
+
   first = first_on(day, sheets) else return false
   first_on(day, kept) is none and sheets.any(sheet => sheet.day == day and sheet != first)
 }
 
-fn first_on(day: Int, sheets: [Sheet]) -> Sheet? { sheets.first_where(sheet => sheet.day == day) }
+fn first_on(day: Int, sheets: [Sheet]) -> Sheet? {
+  claim (result is none) == every sheet in sheets { sheet.day != day }
+  claim if result is some(sheet) { sheet.day == day and sheets.has(sheet) }
+
+  sheets.first_where(sheet => sheet.day == day)
+}
 
 pub fn Book.text(self, agreement: Agreement, start: Start) -> Text {
   require @days.all(counted => counted?.fits(agreement) else true)

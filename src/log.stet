@@ -10,6 +10,10 @@ pub fn Line.sheet(self) -> Sheet? {
   if self is :read(sheet) { sheet } else { none }
 }
 
+pub spec fn Line.fits(self, agreement: Agreement) -> Bool {
+  if self is :read(sheet) { sheet.fits(agreement) } else { true }
+}
+
 pub type Problem = refused(Refusal) | no_yesterday(Day?) | several_yesterdays(Day?)
 
 pub fn Problem.reason(self, agreement: Agreement) -> Text {
@@ -33,16 +37,65 @@ type Bases = Map<Stamp, List<Sheet>>
 pub fn read(texts: [Text], agreement: Agreement) -> List<Line> {
   require agreement.start is not none
 
+  claim has_decoded_only_under(agreement)
+  claim result.size == texts.size and every line in result { line.fits(agreement) }
+
+  lines = read_each(distinct(texts), agreement)
+  texts.map(text => lines[text])
+}
+
+// A text says the same in any log that has the same texts, however they're ordered or repeated.
+pub fn order_is_ignored(a: [Text], b: [Text], agreement: Agreement) -> ProofOnly<Bool> {
+  proved require agreement.start is not none
+  proved require (every text in a { b.has(text) }) and every text in b { a.has(text) }
+
+  claim result
+
+  proof same_members_sorted(distinct(a), distinct(b), (x, y) => x < y)
+  (_from_a, _from_b) = (read(a, agreement), read(b, agreement))
+  proof_only(
+    every i in 0..a.size {
+      every j in 0..b.size { a[i] != b[j] or _from_a[i] == _from_b[j] }
+    }
+  )
+}
+
+fn distinct(texts: [Text]) -> List<Text> {
+  var sorted = texts.sorted()
+  sorted.dedup()
+  sorted
+}
+
+fn read_each(texts: [Text], agreement: Agreement) -> Map<Text, Line> {
+  claim has_decoded_only_under(agreement)
+  claim every text in texts { result.has(text) }
+  claim every _, line in result { line.fits(agreement) }
+
   // Changes are from an earlier day, so going by date finds all that they could be from.
-  by_date = Set.of(texts).map(text => (day_of(text, agreement), text)).sorted()
+  by_date = texts.map(text => (day_of(text, agreement), text)).sorted_by(pair => pair.0)
   var lines = Map<Text, Line>(), bases = Bases()
-  for (_, text) in by_date {
+  for done, (_, text) in by_date {
+    invariant all_fit(bases, agreement) and every _, line in lines { line.fits(agreement) }
+    invariant has_decoded_only_under(agreement)
+    invariant every i in 0..done { lines.has(by_date[i].1) }
+
     line = read_line(text, agreement, bases)
     if line is :read(sheet) { bases.get_or_insert(Stamp.of(sheet), []).push_unique(sheet) }
     lines[text] = line
   }
 
-  texts.map(text => lines[text])
+  lines
+}
+
+// The command needs this to know that it warns of the right alphabet.
+spec fn has_decoded_only_under(agreement: Agreement) -> Bool {
+  every message.decode(_, used, _) returned _ { used == agreement }
+}
+
+spec fn all_fit(bases: Bases, agreement: Agreement) -> Bool {
+  every _, sheets in bases {
+    every sheet in sheets { sheet.fits(agreement) }
+  }
 }
 
 // A text that has no day is refused whenever it's read, so it may as well come first.
@@ -52,6 +105,10 @@ fn day_of(text: Str, agreement: Agreement) -> Day {
 }
 
 fn read_line(text: Str, agreement: Agreement, bases: Bases) -> Line {
+  proved require all_fit(bases, agreement)
+
+  claim result.fits(agreement)
+
   if text.is_empty() { return :blank }
 
   header = message.header_of(text, agreement) catch e { return :unread(:refused(e)) }

@@ -189,6 +189,9 @@ fn total(cells: [Cell]) -> i128 {
 
 // A sum of nothing but absences is a dash, since 0 would look like work.
 pub fn sum_text(cells: [Cell]) -> Text {
+  claim (result == "-") == every cell in cells { cell is :absent }
+  claim result == "-" or says_number(result, sheep_in(cells))
+
   if cells.all(cell => cell is :absent) { "-" } else { "{total(cells)}" }
 }
 

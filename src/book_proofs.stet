@@ -1,0 +1,83 @@
+// What the book has to be, in terms of the sheets that the log has and not of where they are in it.
+part of book
+
+// With the same sheets kept, neither the order of the lines nor a repeat changes the book, or
+// whether there is one.
+pub fn order_is_ignored(a: [Line], keep_a: [Int], b: [Line], keep_b: [Int]) -> Bool {
+  proved require every line in a { line is not :read(Sheet { day: none, .. }) }
+  proved require every line: Line { line is :blank or a.has(line) == b.has(line) }
+  proved require can_keep(a, keep_a) and can_keep(b, keep_b)
+  proved require every sheet: Sheet { is_kept(sheet, a, keep_a) == is_kept(sheet, b, keep_b) }
+
+  claim result
+
+  outcome(a, keep_a) == outcome(b, keep_b)
+}
+
+fn outcome(lines: [Line], keep: [Int]) -> Book? {
+  compile(lines, keep) catch _ { return none }
+}
+
+spec fn Book.is_of(self, lines: [Line], keep: [Int]) -> Bool {
+  @days.size > 0
+    and @days[@days.size - 1] is not none
+    // What's counted is one of the log's sheets, under its own date.
+    and (every day, counted in @days {
+      if counted is some(sheet) { sheet.day == day and lines.has(:read(sheet)) } else { true }
+    })
+    // Each of the log's sheets is counted, unless another was kept for its date.
+    and every line in lines {
+      if line is :read(sheet) and sheet.day is some(day) {
+        day < @days.size
+          and @days[day] is some(counted)
+          and (counted == sheet
+            or (is_kept(counted, lines, keep) and not is_kept(sheet, lines, keep)))
+      } else {
+        true
+      }
+    }
+}
+
+spec fn is_kept(sheet: Sheet, lines: [Line], keep: [Int]) -> Bool {
+  any number in keep {
+    1 <= number <= lines.size and lines[number - 1] == :read(sheet)
+  }
+}
+
+spec fn can_keep(lines: [Line], keep: [Int]) -> Bool {
+  (every number in keep {
+    1 <= number <= lines.size and lines[number - 1] is not :blank
+  })
+    and every a: Sheet {
+      every b: Sheet {
+        not (is_kept(a, lines, keep) and is_kept(b, lines, keep)) or a.day != b.day or a == b
+      }
+    }
+}
+
+spec fn is_settled(lines: [Line], keep: [Int]) -> Bool {
+  every line in lines { not is_in_doubt(line, lines, keep) }
+}
+
+spec fn is_in_doubt(line: Line, lines: [Line], keep: [Int]) -> Bool {
+  match line {
+    :blank => false
+    :unread(_) => true
+    :read(sheet) => {
+      (any other: Sheet {
+        lines.has(:read(other)) and other.day == sheet.day and other != sheet
+      }) and every other: Sheet { other.day != sheet.day or not is_kept(other, lines, keep) }
+    }
+  }
+}
+
+spec fn are_doubts_before(doubts: [Doubt], end: Int, lines: [Line], unsettled: [Bool]) -> Bool {
+  require 0 <= end <= lines.size, unsettled.size == calendar.last_day + 1
+
+  (every doubt in doubts {
+    1 <= doubt.line_number <= end and cause_for(lines[doubt.line_number - 1], unsettled) is not none
+  })
+    and every at in 0..end {
+      cause_for(lines[at], unsettled) is none or any doubt in doubts { doubt.line_number == at + 1 }
+    }
+}

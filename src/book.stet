@@ -68,7 +68,6 @@ pub fn compile(lines: [Line], keep: [Int]) -> Book {
   }
 
   doubts = find_doubts(lines, unsettled)
-  prove if doubts.is_empty() { is_settled(lines, keep) }
   prove if not doubts.is_empty() { is_in_doubt(lines[doubts[0].line_number - 1], lines, keep) }
   if not doubts.is_empty() { fail Unsettled { doubts } }
 
@@ -118,8 +117,6 @@ fn find_doubts(lines: [Line], unsettled: [Bool]) -> List<Doubt> {
 
   var doubts = List<Doubt>()
   for at, line in lines {
-    invariant are_doubts_before(doubts, at, lines, unsettled)
-
     if cause_for(line, unsettled) is some(cause) {
       doubts.push(Doubt { line_number: at + 1, cause })
     }

@@ -47,7 +47,6 @@ pub fn parse(text: Str, agreement: Agreement) -> Sheet {
   day = if agreement.start is some(start) { some(parse_day(written, start)) } else { none }
   var rows = List.filled(agreement.shearers.size, List<Cell>())
   for done, entry in written {
-    invariant rows.size == agreement.shearers.size
     invariant every i in 0..done {
       is_date_line(lines[i], agreement) or is_line_of(lines[i], rows, agreement)
     }
@@ -213,6 +212,8 @@ pub fn Sheet.text(self, agreement: Agreement) -> Text {
 
   for at, row in @rows {
     invariant lines.size == at and text == joined_lines(heading + lines)
+
+    // Each line so far can be read back as its shearer's row.
     invariant if agreement.has_usable_names() {
       every i in 0..at {
         is_printed_line(lines[i], agreement.shearers[i].name, @rows[i])

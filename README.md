@@ -1,7 +1,8 @@
 # tally
 
 Sends a shearing crew's daily tally sheet as one short satellite text. It counts the sheets that the
-agreed limits allow, and sends only this sheet's position among them.
+agreed limits allow, and sends only this sheet's position among them. At the office, it adds up the
+texts into the shed's tally book.
 
     stet build -o tmp/tally
 
@@ -31,6 +32,37 @@ That output is itself a sheet, so save it for tomorrow's `--yesterday`. `encode`
 if the sheet is `-`, and `decode` does if the message is left out. The exit code is 1 for a message
 that's too long or can't be trusted, 2 for a mistake in a file or an option, and 3 for lost output.
 
+## Dates and the book
+
+If the agreement has a line such as `start: 2027-01-04`, every sheet has a line such as
+`date: 2027-01-05`, anywhere, from the start to 365 days after it. No shearer can then be called `date`.
+The message carries the date, for a character or two, and `decode` prints it first. Yesterday's sheet
+may be of any earlier date. `decode` refuses changes unless its own has the same date as the crew's, and
+says which that is.
+
+Save the texts in a log, one to a line, as they come. Their order doesn't matter, and nor do repeats.
+
+    $ tmp/tally book demo/season.txt demo/texts.txt
+    2027-01-04: Aroha 221, Bill -, Tui 70 = 291
+    2027-01-05: Aroha 221, Bill -, Tui 71 = 292
+    2027-01-06: missing
+    2027-01-07: Aroha 220, Bill -, Tui 0 = 220
+    2027-01-08: Aroha -, Bill -, Tui - = -
+    Aroha: 662
+    Bill: -
+    Tui: 141
+    # total: 803, days missing: 1
+
+`book` needs a `start`, and reads standard input if the log is left out or is `-`. Blank lines are
+skipped, and there are no comments. Changes are read against the log's own sheet for their yesterday.
+A sum is `-` if it covers only absences.
+
+Different sheets for one date, such as a correction, are a dispute. `--keep N` settles it for the sheet
+on line N, counting blank lines, and may be repeated. Leave the other sheet in the log, since later
+changes may be from it. If a line can't be read, a dispute is unsettled or there's no message, `book`
+prints no counts, names every such line and exits with 1. Keeping a line that's blank or isn't there,
+or two different sheets for one date, exits with 2.
+
 ## The two files
 
 **A sheet** has a line for each shearer, with a count for each work period. `-` means absent, and `0`
@@ -45,6 +77,7 @@ that starts with `#` is a comment.
 | `shearer: Aroha 35..70` | One for each shearer, with the limits on a period's count, within 0..999. There may be any number of shearers |
 | `change: 5` | How far a count is expected to be from the same period's yesterday, up to 999 |
 | `length: 160` | The most characters in a message. It's 160 if this is left out |
+| `start: 2027-01-04` | Day 0, in the years 2000 to 2999. If this is left out, there are no dates |
 | `alphabet: 0123456789` | Each permitted character, in visible ASCII, with no ranges. The default is the 62 digits and letters |
 
 A count or a change outside its limits is escaped, which costs a character or two unless it's far
@@ -52,8 +85,8 @@ out. So tight limits that are sometimes broken can do better than generous ones.
 
 **An alphabet of 2, 4, 6, 8, 16, 32, 64, 90 or 91 characters is weak,** since the check misses too many
 typos in it (see the end of this page). `encode` refuses it with exit code 2, and names the nearest
-smaller size that isn't weak, or 3 in place of 2. `decode` still reads an old copy's messages in it, but
-warns on standard error that a typo may have got through.
+smaller size that isn't weak, or 3 in place of 2. `decode` and `book` still read messages in it, but
+warn on standard error that a typo may have got through.
 
 ## How it works
 
@@ -67,31 +100,43 @@ Absolute counts that fill 160 characters take about 0.2 s, or a second with limi
 grows with the cube of the number of counts, so 800 of them take 10 to 30 s, and 1,600 well over a
 minute. `encode` takes that long even if it then sends changes, or finds the message too long.
 
+`book` decodes each distinct text once. A year of six shearers takes half a second, and a year of
+160-character messages about 40 s. It holds the log in memory, at about 1 KB a line for six shearers.
+
 ## How sure it is
 
 **Proved,** for every agreement and sheet:
-- **The round trip.** A whole sheet comes back exactly from either kind of message, with its absences
-  and with escaped counts up to 2^63 - 1. For changes, both ends need the same sheet for yesterday
+- **The round trip.** A whole sheet comes back exactly from either kind of message, with its date, its
+  absences and escaped counts up to 2^63 - 1. For changes, both ends need the same sheet for yesterday
   ([message_proofs.stet](src/message_proofs.stet)).
-- **A sheet's text.** A text is accepted exactly when it has one good line for each shearer and no
-  others, apart from comments and blank lines. Each cell is then the count or the `-` that's written
-  there. A printed sheet is such a text, and has the same cells
+- **A sheet's text.** A text is accepted exactly when it has one good line for each shearer, one
+  for the date if there's a start, and no others, apart from comments and blank lines. The date and each
+  cell are then what's written there. A printed sheet is such a text, and has the same date and cells
   ([sheet_proofs.stet](src/sheet_proofs.stet)).
 - **What's printed.** `encode` prints the message for the sheet that it read, and `decode` prints
-  only the sheet that it decoded.
+  only the sheet that it decoded. `book` prints nothing unless it has settled every date.
 - **The choice of message.** It has only permitted characters, and is the shorter of the two kinds.
   Unless the alphabet is weak, it's refused exactly when neither kind fits the agreed length. The
   numbering of the lists of digits skips no number.
-- **Weak alphabets.** `encode` prints no message in one, and `decode` prints no sheet from one until it
-  has sent a warning to standard error. If that's closed or full, the warning is lost.
+- **Weak alphabets.** `encode` prints no message in one, and `decode` and `book` print nothing from one
+  until they've sent a warning to standard error. If that's closed or full, the warning is lost.
 - **Yesterday's sheet.** Without `--arrived`, `encode` neither reads nor uses it. `decode` reads
   absolute counts alike with no sheet for yesterday, or any that fits the agreement. It refuses changes
   if it has none, or if its sheet differs from the crew's in one cell, unless either has 8,190 or more
-  in that cell.
+  in that cell. It also refuses them if its sheet has another date, and the refusal holds the crew's.
+- **The book's dates.** Given the sheets that were read from the log, each date up to the latest has
+  just one of its own sheets, or is missing if it has none. That's the kept sheet if there is one, and
+  otherwise the only one. There's a book exactly when the lines to keep are allowed, there's a message,
+  and no line is unread or in an unsettled dispute. If such lines stop it, the refusal lists just those
+  ([book_proofs.stet](src/book_proofs.stet)).
+- **Order and repeats.** They don't change what any text is read as ([log.stet](src/log.stet)). With the
+  same sheets kept, they don't change which sheets are counted, or whether there's a book.
+- **A sum in the book** is `-` exactly when its cells are all absences, and is otherwise their exact sum.
 - **Slips.** In any alphabet, `decode` refuses a message of either kind with one wrong character, two
   neighbors swapped or the last character missing.
-- **No crashes.** No file or message makes either command panic, and the coder always finishes. That
-  leaves out running out of memory or stack, and sheets of over 2^40 cells. It doesn't limit the time.
+- **No crashes.** No file or message makes any command panic, and the coder always finishes. That
+  leaves out running out of memory or stack, sheets of over 2^40 cells and sums of over 2^64 cells.
+  It doesn't limit the time.
 
 **Checked on every run:** `encode` also decodes its own message before printing it. That check is
 proved to pass.
@@ -99,21 +144,27 @@ proved to pass.
 **Only tested:**
 - That different copies of the program agree. The proofs are about one copy, and could hold for another
   format too. [pinned.tests](src/pinned.tests) has 29 messages that must never change, and
-  [format.py](test/format.py) compares both commands with a separate model, on 300 agreements.
+  [format.py](test/format.py) compares `encode` and `decode` with a separate model, on 300 agreements
+  with no start and 200 with one.
+- That `book` finds the right yesterday in the log, which cells go into each sum, and the book's layout.
+  [book.py](test/book.py) compares it with a separate model, on 400 logs and a whole year.
+- That `encode` refuses just those dates for yesterday that aren't earlier, and the wording of errors,
+  including the dates and line numbers in them.
 - Which sizes are weak, what the error and the warning say, and that other sizes get neither. All 93
   sizes are tried.
 - That messages are short, and not just the shorter of the two kinds.
-- Reading the agreement's settings and limits, and the figures on a printed sheet's `# total` line.
-- The command line, passing on the `--yesterday` sheet that it names, reading files, dropping the
-  white space and invisible characters from a message, and the exit codes.
+- Reading the agreement's settings, limits and start, and the figures on a printed sheet's `# total` line.
+- The command line, passing on the `--yesterday` sheet that it names, reading files, splitting the log
+  into lines, dropping the white space and invisible characters from a message, and the exit codes.
 
 **Usually refused, but not always:** other damage, another agreement or any other sheet for yesterday.
 That includes a character that's lost or turned into a space. What gets past the check is printed as a
-wrong sheet, with no warning unless the alphabet is weak, and the check is no defense against forgery.
+wrong sheet, or counted in the book, with no warning unless the alphabet is weak. The check is no defense
+against forgery.
 
 Random damage gets past about once in 8,191 times. Two wrong characters do so more often with some
 sizes of alphabet. These are the wrong sheets printed per 40,000 tries, on a full day's absolute counts
-for 8 shearers and 4 periods. [typos.py](test/typos.py) counted them over 400,000 tries of every size.
+for 8 shearers and 4 periods, with no date. [typos.py](test/typos.py) counted them over 400,000 tries of every size.
 
 | Weak size | 2 | 4 | 6 | 8 | 16 | 32 | 64 | 90 | 91 |
 |-|-|-|-|-|-|-|-|-|-|

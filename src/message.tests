@@ -126,7 +126,8 @@ test "changes are refused without yesterday's sheet, or if any one cell of it di
 }
 
 test "a sheet comes back with its date" (drawn: DrawnSheet, day: Day) {
-  expect decode(encode(drawn.on(day), dated_crew(), none), dated_crew(), none) == drawn.on(day)
+  crew = Agreement { ..dated_crew(), max_length: 2000 }
+  expect decode(encode(drawn.on(day), crew, none), crew, none) == drawn.on(day)
 }
 
 test "a start that differs is noticed" {

@@ -36,9 +36,8 @@ that's too long or can't be trusted, 2 for a mistake in a file or an option, and
 
 If the agreement has a line such as `start: 2027-01-04`, every sheet has a line such as
 `date: 2027-01-05`, anywhere, from the start to 365 days after it. No shearer can then be called `date`.
-The message carries the date, for a character or two, and `decode` prints it first. Yesterday's sheet
-may be of any earlier date. `decode` refuses changes unless its own has the same date as the crew's, and
-says which that is.
+The message carries the date, and `decode` prints it first. Yesterday's sheet may be of any earlier
+date. `decode` refuses changes unless its own has the same date as the crew's, and says which that is.
 
 Save the texts in a log, one to a line, as they come. Their order doesn't matter, and nor do repeats.
 
@@ -164,7 +163,8 @@ against forgery.
 
 Random damage gets past about once in 8,191 times. Two wrong characters do so more often with some
 sizes of alphabet. These are the wrong sheets printed per 40,000 tries, on a full day's absolute counts
-for 8 shearers and 4 periods, with no date. [typos.py](test/typos.py) counted them over 400,000 tries of every size.
+for 8 shearers and 4 periods, with no date. [typos.py](test/typos.py) counted them over
+400,000 tries of every size.
 
 | Weak size | 2 | 4 | 6 | 8 | 16 | 32 | 64 | 90 | 91 |
 |-|-|-|-|-|-|-|-|-|-|

@@ -1,7 +1,12 @@
 # Notes
 
 ## Open questions
-There are none.
+- **Should trouble on another date stop the book for a pay week?** Today it does. The ticket for `--from`
+  and `--to` says that texts for other dates are ignored, but it doesn't name rule 12, so that rule still
+  covers the whole log. The office has to settle an old dispute with `--keep`, and mend or take out a line
+  that can't be read, before it gets any week. Rule 12 could be narrowed to let off a dispute on another
+  date, and changes for another date whose yesterday isn't found. A damaged text would still have to stop
+  every book, since its date can't be known.
 
 ## Rules that must always hold
 1. The office reads exactly the counts that the crew wrote down, and the date if the sheet has one.
@@ -21,10 +26,13 @@ There are none.
    agreement that has a `start`.
 10. Under an agreement with a `start`, changes are refused unless my sheet for yesterday has the date
     that the crew's had, and I'm told that date.
-11. The book counts each date exactly once, or shows it as missing. With the same sheets kept, neither
-    the order of the texts nor a repeat changes it.
+11. The book counts each of its dates exactly once, or shows it as missing. With the same sheets kept,
+    neither the order of the texts nor a repeat changes it.
 12. I get no book while a line can't be read or a dispute is unsettled, and I'm told every such line.
 13. A sum in the book is `-` if it covers only absences, and is otherwise exact, however large.
+14. A date's line is the same in every book of a log that shows it, with the same sheets kept.
+15. Weeks that follow one another add up to the book for all of their dates, so no day is paid twice or
+    dropped.
 
 ## Other rules
 - The day's total travels in the same number as the sheet's position. Each shearer's and each period's
@@ -65,3 +73,8 @@ There are none.
 - If two sheets pass the check in a message of changes, `--keep` doesn't choose between them. The wrong
   one has to be taken out of the log.
 - An unsettled dispute names every line that has a sheet for that date, including repeats.
+- `--keep` follows the same rules whether or not its line is for one of the book's dates.
+- A mistake in `--from` or `--to` is reported after one in the agreement, and before the log is opened.
+  If either is given twice, the last one is used.
+- If lines stand in the way of a book, and no sheet was read for the dates that `--from` or `--to` narrow
+  it to, the error names those lines and also says "no message".

@@ -6,8 +6,17 @@ import ./calendar { Day, Start }
 import ./log { Line, Problem }
 import ./sheet { Sheet, sum_text }
 
-// There's an item for each day from the start to the log's latest, which is none if it's missing.
-pub data Book { days: List<Sheet?> } where days.size <= calendar.last_day + 1
+// The days that a book is asked for, including both ends. With no `last`, it ends at the log's
+// latest.
+pub data Span { first: Day = 0, last: Day? = none } where first <= (last else first)
+
+pub const whole_season = Span {}
+
+fn Span.has(self, day: Day) -> Bool { @first <= day <= (@last else calendar.last_day) }
+
+// There's an item for each day from `first` on, which is none if it's missing.
+pub data Book { first: Day = 0, days: List<Sheet?> }
+  where days.size <= calendar.last_day + 1 - first
 
 // A mistake in the numbers of the lines to keep.
 pub type BadKeep = no_text(Int) | different_sheets(Int, Int)
@@ -40,16 +49,16 @@ pub fn Doubt.reason(self, agreement: Agreement, start: Start) -> Text {
 pub data NoMessage {}
 
 // `keep` has the numbers, from 1, of the lines whose sheets count in place of others for their
-// dates.
-pub fn compile(lines: [Line], keep: [Int]) -> Book {
+// dates. A doubt about any line stops the book, even if that line is for a day outside the span.
+pub fn compile(lines: [Line], keep: [Int], span: Span = whole_season) -> Book {
   require lines.all(line => line is not :read(Sheet { day: none, .. }))
 
   claim (fails BadKeep(_)) == not can_keep(lines, keep)
   claim succeeds
     == (can_keep(lines, keep)
       and is_settled(lines, keep)
-      and any line in lines { line is :read(_) })
-  claim if succeeds { result.is_of(lines, keep) }
+      and any line in lines { line is :read(sheet) and is_wanted(sheet, span) })
+  claim if succeeds { result.is_of(lines, keep, span) }
 
   // A refusal names just the lines that are in the way.
   claim (fails Unsettled(_)) == (can_keep(lines, keep) and not is_settled(lines, keep))
@@ -71,8 +80,19 @@ pub fn compile(lines: [Line], keep: [Int]) -> Book {
   prove if not doubts.is_empty() { is_in_doubt(lines[doubts[0].line_number - 1], lines, keep) }
   if not doubts.is_empty() { fail Unsettled { doubts } }
 
-  latest = sheets.filter_map(sheet => sheet.day).max() else fail NoMessage {}
-  Book { days: List.filled_by(latest + 1, day => first_on(day, kept) else first_on(day, sheets)) }
+  latest = latest_in(span, lines) else fail NoMessage {}
+  last = span.last else latest
+  days = List.filled_by(last - span.first + 1, at => {
+    day = span.first + at
+    first_on(day, kept) else first_on(day, sheets)
+  })
+
+  Book { first: span.first, days }
+}
+
+// Returns the last day of the span that a sheet was read for, if there is one.
+pub fn latest_in(span: Span, lines: [Line]) -> Day? {
+  lines.filter_map(line => line.sheet()?.day).filter(day => span.has(day)).max()
 }
 
 // A kept line that can't be read is passed over here, and is then one of the doubts.
@@ -159,9 +179,9 @@ pub fn Book.text(self, agreement: Agreement, start: Start) -> Text {
   require @days.all(counted => counted?.fits(agreement) else true)
 
   var text = ""
-  for day, counted in @days {
+  for at, counted in @days {
     tallies = if counted is some(sheet) { tallies_of(sheet, agreement) } else { "missing" }
-    text.add("{calendar.date_of(start, day)}: {tallies}\n")
+    text.add("{calendar.date_of(start, @first + at)}: {tallies}\n")
   }
 
   sheets = @days.filter_map(counted => counted)

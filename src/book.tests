@@ -52,10 +52,36 @@ test "a blank line, one that isn't there or two sheets for a date can't be kept"
   expect compile([], [number]) fails BadKeep.no_text(number)
 }
 
-fn printed(days: [Sheet?]) -> Text {
+test "a span has both of its ends, and with no last day it ends at the log's latest" {
+  lines: List<Line> = [line_on(4, 7), line_on(1, 7), line_on(2, 7)]
+  expect compile(lines, [], Span { first: 2, last: 2 }) == Book { first: 2, days: [sheet_on(2, 7)] }
+  expect compile(lines, [], Span { last: 3 }).days == [none, sheet_on(1, 7), sheet_on(2, 7), none]
+  expect compile(lines, [], Span { first: 3 }).days == [none, sheet_on(4, 7)]
+  expect compile(lines, [], Span { first: 4, last: 6 }).days == [sheet_on(4, 7), none, none]
+  expect compile(lines, [], Span { first: 4, last: 365 }).days.size == 362
+
+  empty = each(Span { last: 0 }, Span { first: 3, last: 3 }, Span { first: 5 }, Span { first: 365 })
+  expect compile(lines, [], empty) fails NoMessage {}
+}
+
+test "a doubt stops the book for any span" {
+  span = each(Span { last: 0 }, Span { first: 3 }, Span { first: 9 })
+  lines: List<Line> = [line_on(0, 7), line_on(0, 8), line_on(3, 7), :unread(garbled)]
+  expect compile(lines, [], span) fails Unsettled {
+    doubts: [disputed(1, 0), disputed(2, 0), Doubt { line_number: 4, cause: :unread(garbled) }],
+  }
+}
+
+test "lines to keep are numbered through the whole log, whatever the span" {
+  lines: List<Line> = [line_on(0, 7), line_on(0, 8), :blank, line_on(3, 7), line_on(3, 8)]
+  expect compile(lines, [1, 5], Span { first: 3 }).days == [sheet_on(3, 8)]
+  expect compile(lines, [1, 2, 5], Span { first: 3 }) fails BadKeep.different_sheets(1, 2)
+}
+
+fn printed(days: [Sheet?], first: Day = 0) -> Text {
   crew =
     agreement.parse("periods: 2\nchange: 1\nstart: 2028-02-28\nshearer: Z 0..9\nshearer: A 0..9")
-  Book { days: copy days }.text(crew, crew.start else panic("it has one"))
+  Book { first, days: copy days }.text(crew, crew.start else panic("it has one"))
 }
 
 test "a sum is a dash only if it covers nothing but absences" {
@@ -71,6 +97,18 @@ test "a sum is a dash only if it covers nothing but absences" {
     Z: -
     A: 0
     # total: 0, days missing: 1
+
+    """
+}
+
+test "a book's dates and missing days begin at its first day" {
+  row = List.filled(2, Cell.sheared(3))
+  expect printed([none, Sheet { rows: [row, row], day: 365 }], first: 364) == """
+    2029-02-26: missing
+    2029-02-27: Z 6, A 6 = 12
+    Z: 6
+    A: 6
+    # total: 12, days missing: 1
 
     """
 }

@@ -3,7 +3,7 @@ part of book
 
 // With the same sheets kept, neither the order of the lines nor a repeat changes the book, or
 // whether there is one.
-pub fn order_is_ignored(a: [Line], keep_a: [Int], b: [Line], keep_b: [Int]) -> Bool {
+pub fn order_is_ignored(a: [Line], keep_a: [Int], b: [Line], keep_b: [Int], span: Span) -> Bool {
   proved require every line in a { line is not :read(Sheet { day: none, .. }) }
   proved require every line: Line { line is :blank or a.has(line) == b.has(line) }
   proved require can_keep(a, keep_a) and can_keep(b, keep_b)
@@ -11,31 +11,43 @@ pub fn order_is_ignored(a: [Line], keep_a: [Int], b: [Line], keep_b: [Int]) -> B
 
   claim result
 
-  outcome(a, keep_a) == outcome(b, keep_b)
+  outcome(a, keep_a, span) == outcome(b, keep_b, span)
 }
 
-fn outcome(lines: [Line], keep: [Int]) -> Book? {
-  compile(lines, keep) catch _ { return none }
+fn outcome(lines: [Line], keep: [Int], span: Span) -> Book? {
+  compile(lines, keep, span) catch _ { return none }
 }
 
-spec fn Book.is_of(self, lines: [Line], keep: [Int]) -> Bool {
-  @days.size > 0
-    and @days[@days.size - 1] is not none
-    // What's counted is one of the log's sheets, under its own date.
-    and (every day, counted in @days {
-      if counted is some(sheet) { sheet.day == day and lines.has(:read(sheet)) } else { true }
+spec fn Book.is_of(self, lines: [Line], keep: [Int], span: Span) -> Bool {
+  @first == span.first
+    and @days.size > 0
+    and (match span.last {
+      some(last) => @first + @days.size - 1 == last
+      none => @days[@days.size - 1] is not none
     })
-    // Each of the log's sheets is counted, unless another was kept for its date.
+    // What's counted is one of the log's sheets, under its own date.
+    and (every at, counted in @days {
+      if counted is some(sheet) {
+        sheet.day == @first + at and lines.has(:read(sheet))
+      } else {
+        true
+      }
+    })
+    // Each of the log's sheets for those days is counted, unless another was kept for its date.
     and every line in lines {
-      if line is :read(sheet) and sheet.day is some(day) {
-        day < @days.size
-          and @days[day] is some(counted)
+      if line is :read(sheet) and sheet.day is some(day) and is_wanted(sheet, span) {
+        0 <= day - @first < @days.size
+          and @days[day - @first] is some(counted)
           and (counted == sheet
             or (is_kept(counted, lines, keep) and not is_kept(sheet, lines, keep)))
       } else {
         true
       }
     }
+}
+
+spec fn is_wanted(sheet: Sheet, span: Span) -> Bool {
+  sheet.day is some(day) and day >= span.first and not (span.last is some(last) and day > last)
 }
 
 spec fn is_kept(sheet: Sheet, lines: [Line], keep: [Int]) -> Bool {

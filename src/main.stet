@@ -4,7 +4,8 @@ import io
 import system
 import unicode
 import ./agreement { Agreement }
-import ./book { BadKeep, NoMessage, Unsettled }
+import ./book { BadKeep, NoMessage, Span, Unsettled }
+import ./calendar { Day, Start }
 import ./entries { Mistake }
 import ./log
 import ./message { Refusal, TooLong }
@@ -30,13 +31,15 @@ data Decode {
 }
 
 data Book {
-  keep: List<Int>,  // settle a dispute for the sheet on line N
+  keep: List<Int>,     // settle a dispute for the sheet on line N
+  from: cli.AnyText?,  // the book's first date, in place of the start
+  to: cli.AnyText?,    // the book's last date, in place of the log's latest
 }
 
 Command is cli.Cli
 Encode is cli.Cli { yesterday as "--yesterday SHEET" }
 Decode is cli.Cli { yesterday as "--yesterday SHEET" }
-Book is cli.Cli { keep as "--keep N" }
+Book is cli.Cli { keep as "--keep N", from as "--from DATE", to as "--to DATE" }
 
 // Why a run ends early.
 data Stop { exit_code: u8, reason: Text }
@@ -185,8 +188,10 @@ fn make_book(agreed: Agreement, log_path: Path?, options: Book) {
   // All that it prints is a book that was compiled, so a refusal prints no counts.
   claim if succeeds { print.calls.size == 1 }
   claim before print(printed) {
-    agreed.start is some(start) and any book.compile(_, keep) returned compiled {
-      keep == options.keep and printed == compiled.text(agreed, start)
+    agreed.start is some(start) and any book.compile(_, keep, used) returned compiled {
+      keep == options.keep
+        and is_asked_for(used, options, start)
+        and printed == compiled.text(agreed, start)
     }
   }
 
@@ -195,13 +200,23 @@ fn make_book(agreed: Agreement, log_path: Path?, options: Book) {
     reason: "a book needs an agreement with a start date",
   }
 
+  span = parse_span(options, start)
   texts = read_received(log_path).lines().map(line => message_in(line))
-  compiled = book.compile(log.read(texts, agreed), options.keep) catch e {
+  lines = log.read(texts, agreed)
+  compiled = book.compile(lines, options.keep, span) catch e {
+    is_narrowed = span != book.whole_season
     fail match e {
       BadKeep(mistake) => Stop { exit_code: exit_bad_input, reason: mistake.reason() }
-      NoMessage(_) => Stop { exit_code: exit_refused, reason: "the log has no message" }
+      NoMessage(_) => {
+        dates = if is_narrowed { " for those dates" } else { "" }
+        Stop { exit_code: exit_refused, reason: "the log has no message{dates}" }
+      }
       Unsettled(unsettled) => {
         for doubt in unsettled.doubts { io.print_error("tally: {doubt.reason(agreed, start)}") }
+        if is_narrowed and book.latest_in(span, lines) is none {
+          io.print_error("tally: the log has no message for those dates that can be read")
+        }
+
         Stop { exit_code: exit_refused, reason: "there's no book until all of that is settled" }
       }
     }
@@ -209,6 +224,44 @@ fn make_book(agreed: Agreement, log_path: Path?, options: Book) {
 
   warn_if_weak(agreed)
   print(compiled.text(agreed, start))
+}
+
+fn parse_span(options: Book, start: Start) -> Span {
+  // Any dates that follow the rules are accepted, and no others.
+  claim if succeeds { is_asked_for(result, options, start) }
+  claim every span: Span {
+    if is_asked_for(span, options, start) { succeeds and result == span }
+  }
+
+  first = parse_date_option("--from", options.from, start) else 0
+  last = parse_date_option("--to", options.to, start)
+  if last is some(day) and first > day {
+    fail Stop { exit_code: exit_bad_input, reason: "--from can't be a later date than --to" }
+  }
+
+  Span { first, last }
+}
+
+fn parse_date_option(name: Str, given: cli.AnyText?, start: Start) -> Day? {
+  calendar.parse_day(start, (try given).text()) else fail Stop {
+    exit_code: exit_bad_input,
+    reason: "{name} has to be a real date from {start} "
+      + "to {calendar.date_of(start, calendar.last_day)}",
+  }
+}
+
+spec fn is_asked_for(span: Span, options: Book, start: Start) -> Bool {
+  has_first = match options.from {
+    some(date) => calendar.says_day(date.text(), start, span.first)
+    none => span.first == 0
+  }
+
+  has_last = match options.to {
+    some(date) => span.last is some(last) and calendar.says_day(date.text(), start, last)
+    none => span.last is none
+  }
+
+  has_first and has_last
 }
 
 // Call this before printing, since a closed pipe ends the program partway through the output.

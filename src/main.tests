@@ -466,3 +466,158 @@ test "a book in a weak alphabet comes with one warning, and # starts no comment"
       == unsettled(["line 2: the message has a character that isn't in the agreed alphabet"])
   })
 }
+
+// It has January 4, 8, 12, 11, 14, 11 again and 18. The 8th, 11th and 12th are a chain of changes.
+const fortnight_log = "g4oROW5fOyjBoi1\nq41cqHAfROL0\nwtZIILLT3edB6\ndFbyxwb71R\n\n"
+  + "OEQLLBMfqYgJ0\ndFbyxwb71R\nK4Qs6qywUbDzni1\n"
+
+const correction_for_12th = "gQs0u8oTS5Gb3\n"
+
+fn book_of(texts: Str, options: Str) -> CommandResult {
+  write_file("crew", three_shearers)
+  run_command("book crew {options}", input: texts)
+}
+
+test "a week's book has just its dates, though its yesterday is in the week before" with scenarios {
+  with_tool(() => {
+    expect book_of(fortnight_log, "--from 2027-01-11 --to 2027-01-17") == CommandResult {
+      stdout: """
+        2027-01-11: Aroha 223, Bill -, Tui 72 = 295
+        2027-01-12: Aroha 223, Bill -, Tui 0 = 223
+        2027-01-13: missing
+        2027-01-14: Aroha 234, Bill -, Tui 78 = 312
+        2027-01-15: missing
+        2027-01-16: missing
+        2027-01-17: missing
+        Aroha: 680
+        Bill: -
+        Tui: 150
+        # total: 830, days missing: 4
+
+        """,
+    }
+
+    expect book_of(fortnight_log, "--from 2027-01-18 --to 2027-01-20") == CommandResult {
+      stdout: """
+        2027-01-18: Aroha 218, Bill 176, Tui 80 = 474
+        2027-01-19: missing
+        2027-01-20: missing
+        Aroha: 218
+        Bill: 176
+        Tui: 80
+        # total: 474, days missing: 2
+
+        """,
+    }
+  })
+}
+
+test "with one date given, the book begins at the start or ends at the latest" with scenarios {
+  with_tool(() => {
+    expect book_of(fortnight_log, "--to 2027-01-08") == CommandResult {
+      stdout: """
+        2027-01-04: Aroha 221, Bill 183, Tui 70 = 474
+        2027-01-05: missing
+        2027-01-06: missing
+        2027-01-07: missing
+        2027-01-08: Aroha 221, Bill 183, Tui 70 = 474
+        Aroha: 442
+        Bill: 366
+        Tui: 140
+        # total: 948, days missing: 3
+
+        """,
+    }
+
+    expect book_of(fortnight_log, "--from 2027-01-14") == CommandResult {
+      stdout: """
+        2027-01-14: Aroha 234, Bill -, Tui 78 = 312
+        2027-01-15: missing
+        2027-01-16: missing
+        2027-01-17: missing
+        2027-01-18: Aroha 218, Bill 176, Tui 80 = 474
+        Aroha: 452
+        Bill: 176
+        Tui: 158
+        # total: 786, days missing: 3
+
+        """,
+    }
+
+    expect book_of(fortnight_log, "--from 2027-01-04") == book_of(fortnight_log, "")
+    expect book_of(fortnight_log, "--to 2028-01-04").stdout.ends_with(
+      "2028-01-04: missing\nAroha: 1340\nBill: 542\nTui: 370\n# total: 2252, days missing: 360\n"
+    )
+  })
+}
+
+test "--keep counts from the top of the log, in a book of one date" with scenarios {
+  with_tool(() => {
+    corrected = fortnight_log + correction_for_12th
+    expect book_of(corrected, "--from 2027-01-12 --to 2027-01-12 --keep 9") == CommandResult {
+      stdout: """
+        2027-01-12: Aroha 233, Bill -, Tui 0 = 233
+        Aroha: 233
+        Bill: -
+        Tui: 0
+        # total: 233, days missing: 0
+
+        """,
+    }
+  })
+}
+
+test "there's no book for dates that have no message" with scenarios {
+  with_tool(() => {
+    refused = stopped(1, "the log has no message for those dates")
+    expect book_of(fortnight_log, "--from 2027-01-15 --to 2027-01-17") == refused
+    expect book_of(fortnight_log, "--from 2027-01-19") == refused
+    expect book_of(correction_for_12th, "--to 2027-01-11") == refused
+    expect book_of("", "--to 2028-01-04") == refused
+  })
+}
+
+test "a dispute or an unread line stops the book for other dates too" with scenarios {
+  with_tool(() => {
+    dispute = "the sheets for 2027-01-12 are in dispute. Choose one with --keep"
+    corrected = fortnight_log + correction_for_12th
+    expect book_of(corrected, "--from 2027-01-18")
+      == unsettled(["line 3: {dispute}", "line 9: {dispute}"])
+    expect book_of(corrected, "--from 2027-01-18 --keep 9")
+      == book_of(fortnight_log, "--from 2027-01-18")
+
+    orphan = "the message has changes from a sheet for 2027-01-05, which the log doesn't have"
+    expect book_of(fortnight_log + "8N1j5tdpud32vj4", "--from 2027-01-11")
+      == unsettled(["line 9: {orphan}"])
+
+    // Passing over this typo would show the 14th as missing, and nobody would be paid for it.
+    mistyped = fortnight_log.replace("OEQLL", "OEQLl")
+    damaged = "line 6: the message is damaged, or was written under a different agreement"
+    expect book_of(mistyped, "--from 2027-01-11 --to 2027-01-17") == unsettled([damaged])
+    expect book_of(mistyped, "--from 2027-01-14 --to 2027-01-17")
+      == unsettled([damaged, "the log has no message for those dates that can be read"])
+  })
+}
+
+test "a mistake in --from or --to exits with 2, whatever the log holds" with scenarios {
+  with_tool(() => {
+    backwards = stopped(2, "--from can't be a later date than --to")
+    for texts in [fortnight_log, "", "?"] {
+      expect book_of(texts, "--from 2027-01-12 --to 2027-01-11") == backwards
+      expect book_of(texts, "--from 2027-01-11 --to 2028-01-05")
+        == stopped(2, "--to has to be a real date from 2027-01-04 to 2028-01-04")
+    }
+
+    expect book_of("", "missing --keep 0 --from 2027-01-12 --to 2027-01-11") == backwards
+    for option in ["--from", "--to"] {
+      for date in ["2027-01-03", "2028-01-05", "2027-02-29", "2027-1-11", "11", "-7", "-x", "''"] {
+        expect book_of(fortnight_log, "{option} {date}")
+          == stopped(2, "{option} has to be a real date from 2027-01-04 to 2028-01-04")
+      }
+    }
+
+    write_file("crew", agreement_text)
+    expect run_command("book crew --from 2027-01-11", input: tuesday_by_counts)
+      == stopped(2, "a book needs an agreement with a start date")
+  })
+}

@@ -32,10 +32,10 @@ def added(rows):
     return sum(counts) if counts else ABSENT
 
 
-def book_text(crew, counted):
+def book_text(crew, counted, days):
     names = [name for name, _, _ in crew["shearers"]]
     lines = []
-    for day in range(max(counted) + 1):
+    for day in days:
         tallies = "missing"
         if day in counted:
             tallies = ", ".join(f"{name} {added([row])}" for name, row in zip(names, counted[day]))
@@ -44,12 +44,16 @@ def book_text(crew, counted):
     for at, name in enumerate(names):
         lines.append(f"{name}: {added(rows[at] for rows in counted.values())}")
     total = added(row for rows in counted.values() for row in rows)
-    lines.append(f"# total: {total}, days missing: {max(counted) + 1 - len(counted)}")
+    lines.append(f"# total: {total}, days missing: {len(days) - len(counted)}")
     return "".join(line + "\n" for line in lines)
 
 
-def model(crew, log, keep):
+def model(crew, log, keep, first=None, last=None):
     """Returns the exit code, the output, and the dates in the error for each line that's named."""
+    asked = range(first or 0, (365 if last is None else last) + 1)
+    if not asked or asked[0] < 0 or asked[-1] > 365:
+        return 2, "", {}
+
     texts = {number: line for number, line in enumerate(log, 1) if line.text.strip()}
     read = {number: line.sheet for number, line in texts.items() if is_read(line, log)}
     kept = [read[number] for number in keep if number in read]
@@ -63,13 +67,17 @@ def model(crew, log, keep):
         elif all(sheet.day != line.sheet.day for sheet in kept):
             if any(sheet.day == line.sheet.day and sheet != line.sheet for sheet in read.values()):
                 named[number] = [str(date_of(crew, line.sheet.day))]
-    if named or not texts:
+    counted = {day: rows for day, rows in [*read.values(), *kept] if day in asked}
+    if named or not counted:
         return 1, "", named
-    return 0, book_text(crew, dict([*read.values(), *kept])), {}
+    days = range(asked[0], (max(counted) if last is None else last) + 1)
+    return 0, book_text(crew, counted, days), {}
 
 
-def book(crew, log, keep):
+def book(crew, log, keep, first=None, last=None):
     command = [os.environ["PROGRAM"], "book", "crew", *(f"--keep={number}" for number in keep)]
+    command += [f"{option}={date_of(crew, day)}"
+                for option, day in [("--from", first), ("--to", last)] if day is not None]
     text = "".join(line.text + rng.choice(["\n", "\r\n"]) for line in log)
     run = subprocess.run(command, input=text.encode(), capture_output=True)
     errors = run.stderr.decode()
@@ -109,19 +117,48 @@ def draw_keep(log):
     return keep + [rng.randint(0, len(log) + 1)] * (rng.random() < 0.2)
 
 
-def compare(crew):
+def draw_span():
+    """Either end may be left out. Some are out of range, or the wrong way round."""
+    days = [0, 1, 2, 3, 4, 5, 58, 59, 60, 200, 364, 365] * 3 + [-1, 366]
+    ends = sorted(rng.choices(days, k=2), reverse=rng.random() < 0.1)
+    return rng.choice([ends, ends, [ends[0], None], [None, ends[1]]])
+
+
+def compare(crew, span=()):
     save_agreement(crew)
     log = draw_log(crew)
     keep = draw_keep(log)
-    answer = book(crew, log, keep)
-    assert answer == model(crew, log, keep), (crew, log, keep, answer)
+    answer = book(crew, log, keep, *span)
+    assert answer == model(crew, log, keep, *span), (crew, log, keep, span, answer)
 
     if answer[0] != 2:
         again = [line for line in log for _ in range(rng.randint(1, 3))]
         rng.shuffle(again)
         same_sheets = [again.index(log[number - 1]) + 1 for number in keep]
-        assert book(crew, again, same_sheets)[:2] == answer[:2], (crew, log, again, keep)
+        assert book(crew, again, same_sheets, *span)[:2] == answer[:2], (crew, log, again, keep)
     return answer[0]
+
+
+def split_book(crew, text):
+    """Returns the dates' lines, and the figures below them, with 0 for a dash."""
+    lines = text.splitlines()
+    dates, sums = lines[:-len(crew["shearers"]) - 1], lines[-len(crew["shearers"]) - 1:]
+    return dates, [int(figure.replace(ABSENT, "0"))
+                   for line in sums for figure in re.findall(r": (-|\d+)", line)]
+
+
+def weeks_add_up(crew, log, first, count):
+    """This uses no model. It holds the weeks' own books up against the book for all of them."""
+    def printed(first, last):
+        code, text, _ = book(crew, log, [], first, last)
+        assert code == 0
+        return split_book(crew, text)
+
+    last = first + 7 * count - 1
+    weeks = [printed(day, day + 6) for day in range(first, last, 7)]
+    dates, figures = printed(first, last)
+    assert dates == [line for lines, _ in weeks for line in lines]
+    assert figures == [sum(column) for column in zip(*(sums for _, sums in weeks))]
 
 
 def whole_year():
@@ -133,10 +170,21 @@ def whole_year():
     for day in range(1, 366):
         sheets.append(Sheet(day, draw_next_day(crew, sheets[-1].rows)))
     log = [sent(crew, sheet, base) for sheet, base in zip(sheets, [None, *sheets])]
-    assert book(crew, log[::-1] * 100, []) == (0, book_text(crew, dict(sheets)), {})
+    assert book(crew, log[::-1] * 100, []) == (0, book_text(crew, dict(sheets), range(366)), {})
+
+    last_week = book_text(crew, dict(sheets[359:]), range(359, 366))
+    assert book(crew, log[::-1] * 100, [], 359, 365) == (0, last_week, {})
+
+    # The last of these weeks runs past the log's latest date.
+    weeks_add_up(crew, log[:40], 2, 6)
 
 
 codes = collections.Counter(compare({**draw_crew(), "start": draw_start()}) for _ in range(400))
 print(f"the exit codes of 400 logs were {dict(codes)}")
+assert all(codes[code] >= 20 for code in [0, 1, 2])
+
+codes = collections.Counter(compare({**draw_crew(), "start": draw_start()}, draw_span())
+                            for _ in range(400))
+print(f"the exit codes of 400 logs with --from or --to were {dict(codes)}")
 assert all(codes[code] >= 20 for code in [0, 1, 2])
 whole_year()

@@ -14,6 +14,40 @@ pub fn order_is_ignored(a: [Line], keep_a: [Int], b: [Line], keep_b: [Int], span
   outcome(a, keep_a, span) == outcome(b, keep_b, span)
 }
 
+// A day has the same sheet, or is missing, in every book of a log that shows it.
+pub fn day_is_the_same(lines: [Line], keep: [Int], a: Span, b: Span, day: Day) -> Bool {
+  proved require every line in lines { line is not :read(Sheet { day: none, .. }) }
+
+  claim result
+
+  one = outcome(lines, keep, a) else return true
+  other = outcome(lines, keep, b) else return true
+  in_one = one.days.get(day - one.first) else return true
+  in_other = other.days.get(day - other.first) else return true
+  in_one == in_other
+}
+
+// Cut a book's days in two, anywhere, and the books for the parts have each of its days just once.
+// So no day is paid twice or dropped, even if a part has no book.
+pub fn weeks_add_up(lines: [Line], keep: [Int], both: Span, cut: Day) -> Bool {
+  proved require every line in lines { line is not :read(Sheet { day: none, .. }) }
+  proved require both.first < cut
+
+  claim result
+
+  whole = outcome(lines, keep, both) else return true
+  size = cut - both.first
+  if size >= whole.days.size { return true }
+
+  earlier = outcome(lines, keep, Span { first: both.first, last: cut - 1 })
+  later = outcome(lines, keep, Span { first: cut, last: both.last })
+  has_just(earlier, whole.days[..size]) and has_just(later, whole.days[size..])
+}
+
+fn has_just(week: Book?, days: [Sheet?]) -> Bool {
+  if week is some(made) { made.days == days } else { days.all(counted => counted is none) }
+}
+
 fn outcome(lines: [Line], keep: [Int], span: Span) -> Book? {
   compile(lines, keep, span) catch _ { return none }
 }

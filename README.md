@@ -62,6 +62,27 @@ changes may be from it. If a line can't be read, a dispute is unsettled or there
 prints no counts, names every such line and exits with 1. Keeping a line that's blank or isn't there,
 or two different sheets for one date, exits with 2.
 
+For a pay week, give the book's first date, its last or both. The totals and the days missing then cover
+just those dates.
+
+    $ tmp/tally book demo/season.txt demo/texts.txt --from 2027-01-05 --to 2027-01-07
+    2027-01-05: Aroha 221, Bill -, Tui 71 = 292
+    2027-01-06: missing
+    2027-01-07: Aroha 220, Bill -, Tui 0 = 220
+    Aroha: 441
+    Bill: -
+    Tui: 71
+    # total: 512, days missing: 1
+
+Without `--from` it begins at the start, and without `--to` it ends at the log's latest date. A date with
+no sheet is `missing`, even after the log's latest, but if there's no message for any of the dates, `book`
+exits with 1. It exits with 2 unless each is a real date from the start to 365 days after it, and `--from`
+is no later than `--to`.
+
+Texts for other dates aren't counted, but can still be a message's yesterday, and `--keep` still counts
+from the top of the log. **A line that can't be read or an unsettled dispute stops the book, even if it's
+for another date** (see the open question in [NOTES.md](NOTES.md)).
+
 ## The two files
 
 **A sheet** has a line for each shearer, with a count for each work period. `-` means absent, and `0`
@@ -101,6 +122,7 @@ minute. `encode` takes that long even if it then sends changes, or finds the mes
 
 `book` decodes each distinct text once. A year of six shearers takes half a second, and a year of
 160-character messages about 40 s. It holds the log in memory, at about 1 KB a line for six shearers.
+One week's book takes as long, since the whole log is still read.
 
 ## How sure it is
 
@@ -123,11 +145,15 @@ minute. `encode` takes that long even if it then sends changes, or finds the mes
   absolute counts alike with no sheet for yesterday, or any that fits the agreement. It refuses changes
   if it has none, or if its sheet differs from the crew's in one cell, unless either has 8,190 or more
   in that cell. It also refuses them if its sheet has another date, and the refusal holds the crew's.
-- **The book's dates.** Given the sheets that were read from the log, each date up to the latest has
-  just one of its own sheets, or is missing if it has none. That's the kept sheet if there is one, and
-  otherwise the only one. There's a book exactly when the lines to keep are allowed, there's a message,
-  and no line is unread or in an unsettled dispute. If such lines stop it, the refusal lists just those
-  ([book_proofs.stet](src/book_proofs.stet)).
+- **The book's dates.** Given the sheets that were read from the log, the book has just the dates that
+  were asked for. Each has just one of its own sheets, or is missing if it has none. That's the kept sheet
+  if there is one, and otherwise the only one. There's a book exactly when the lines to keep are allowed,
+  there's a message for one of its dates, and no line of the whole log is unread or in an unsettled
+  dispute. If such lines stop it, the refusal lists just those ([book_proofs.stet](src/book_proofs.stet)).
+- **Pay weeks.** `--from` and `--to` are accepted exactly when they're real dates in range and in order,
+  and the book is made for those dates. With the same lines kept, a date has the same sheet, or is
+  missing, in every book of a log that shows it. If a book's dates are cut in two, the books for the
+  parts count just its sheets, each once. That the printed lines and totals then agree is only tested.
 - **Order and repeats.** They don't change what any text is read as ([log.stet](src/log.stet)). With the
   same sheets kept, they don't change which sheets are counted, or whether there's a book.
 - **A sum in the book** is `-` exactly when its cells are all absences, and is otherwise their exact sum.
@@ -146,7 +172,8 @@ proved to pass.
   [format.py](test/format.py) compares `encode` and `decode` with a separate model, on 300 agreements
   with no start and 200 with one.
 - That `book` finds the right yesterday in the log, which cells go into each sum, and the book's layout.
-  [book.py](test/book.py) compares it with a separate model, on 400 logs and a whole year.
+  [book.py](test/book.py) compares it with a separate model, on 800 logs and a whole year. Half of those
+  logs have `--from` or `--to`. It also adds up six weeks' books, and compares them with the one for all six.
 - That `encode` refuses just those dates for yesterday that aren't earlier, and the wording of errors,
   including the dates and line numbers in them.
 - Which sizes are weak, what the error and the warning say, and that other sizes get neither. All 93

@@ -126,42 +126,46 @@ One week's book takes as long, since the whole log is still read.
 
 ## How sure it is
 
-**Proved,** for every agreement and sheet:
-- **The round trip.** A whole sheet comes back exactly from either kind of message, with its date, its
+**Proved,** for every sheet and agreement, if both ends have the same agreement:
+- **The round trip.** A sheet comes back exactly from either kind of message, with its date, its
   absences and escaped counts up to 2^63 - 1. For changes, both ends need the same sheet for yesterday
   ([message_proofs.stet](src/message_proofs.stet)).
-- **A sheet's text.** A text is accepted exactly when it has one good line for each shearer, one
-  for the date if there's a start, and no others, apart from comments and blank lines. The date and each
-  cell are then what's written there. A printed sheet is such a text, and has the same date and cells
+- **A sheet's text.** It's accepted exactly when it has one valid line for each shearer, one for the
+  date if there's a start, and nothing else but comments and blank lines. The date, counts and absences
+  are read as they're written. A printed sheet reads back the same
   ([sheet_proofs.stet](src/sheet_proofs.stet)).
-- **What's printed.** `encode` prints the message for the sheet that it read, and `decode` prints
-  only the sheet that it decoded. `book` prints nothing unless it has settled every date.
-- **The choice of message.** It has only permitted characters, and is the shorter of the two kinds.
-  Unless the alphabet is weak, it's refused exactly when neither kind fits the agreed length. The
-  numbering of the lists of digits skips no number.
+- **What's printed.** `encode` prints only the message for the sheet that it read, and `decode` only the
+  sheet that it decoded.
+- **The choice of message.** It has only permitted characters, and is the shorter of the two kinds. It's
+  called too long exactly when neither kind fits. The numbering in "How it works" skips no number.
 - **Weak alphabets.** `encode` prints no message in one, and `decode` and `book` print nothing from one
   until they've sent a warning to standard error. If that's closed or full, the warning is lost.
-- **Yesterday's sheet.** Without `--arrived`, `encode` neither reads nor uses it. `decode` reads
-  absolute counts alike with no sheet for yesterday, or any that fits the agreement. It refuses changes
-  if it has none, or if its sheet differs from the crew's in one cell, unless either has 8,190 or more
-  in that cell. It also refuses them if its sheet has another date, and the refusal holds the crew's.
-- **The book's dates.** Given the sheets that were read from the log, the book has just the dates that
-  were asked for. Each has just one of its own sheets, or is missing if it has none. That's the kept sheet
-  if there is one, and otherwise the only one. There's a book exactly when the lines to keep are allowed,
-  there's a message for one of its dates, and no line of the whole log is unread or in an unsettled
-  dispute. If such lines stop it, the refusal lists just those ([book_proofs.stet](src/book_proofs.stet)).
-- **Pay weeks.** `--from` and `--to` are accepted exactly when they're real dates in range and in order,
-  and the book is made for those dates. With the same lines kept, a date has the same sheet, or is
-  missing, in every book of a log that shows it. If a book's dates are cut in two, the books for the
-  parts count just its sheets, each once. That the printed lines and totals then agree is only tested.
+- **Yesterday's sheet.** Without `--arrived`, `encode` neither reads nor uses it. `decode` reads absolute
+  counts the same with it or without it. It refuses changes if it has no sheet for yesterday, or one
+  whose date isn't the crew's. It also refuses them if its sheet and the crew's differ in just one count
+  or absence, unless either has 8,190 or more there.
+- **Slips.** In any alphabet, `decode` refuses a message with one character changed to another visible
+  one, two neighbors swapped or the last character missing.
+- **No crashes.** No file or message makes a command panic, and encoding and decoding always finish,
+  though they may be slow. That leaves out running out of memory or stack, sheets of over 2^40 counts
+  and sums of over 2^64 counts.
+
+**The book is only partly proved.** Reading the log's texts into sheets is only tested, and that includes
+noticing a damaged line. So are the printed dates, names and totals that the office pays from. What's
+proved is the step between them, which chooses the sheets that count
+([book_proofs.stet](src/book_proofs.stet)), and the addition:
+- **Each date once.** The book has just the dates that were asked for. Each has its kept sheet, or else
+  its only sheet, and is missing if it has none.
+- **When there's a book.** There's one exactly when `--keep` is valid, one of the book's dates has a
+  sheet, and no line of the whole log was found unreadable or is in an unsettled dispute. If such lines
+  stop the book, the refusal lists just those.
+- **Pay weeks.** `--from` and `--to` are accepted exactly when they're real dates, in range and in order.
+  With the same lines kept, a date has the same sheet, or is missing, in every book of a log that shows
+  it. If a book's dates are cut in two, the two books count just its sheets, each once.
 - **Order and repeats.** They don't change what any text is read as ([log.stet](src/log.stet)). With the
-  same sheets kept, they don't change which sheets are counted, or whether there's a book.
-- **A sum in the book** is `-` exactly when its cells are all absences, and is otherwise their exact sum.
-- **Slips.** In any alphabet, `decode` refuses a message of either kind with one wrong character, two
-  neighbors swapped or the last character missing.
-- **No crashes.** No file or message makes any command panic, and the coder always finishes. That
-  leaves out running out of memory or stack, sheets of over 2^40 cells and sums of over 2^64 cells.
-  It doesn't limit the time.
+  same sheets kept, they don't change which sheets count, or whether there's a book.
+- **Adding up.** A sum is `-` exactly when it covers only absences, and is otherwise exact. That the right
+  counts go into each sum is only tested.
 
 **Checked on every run:** `encode` also decodes its own message before printing it. That check is
 proved to pass.
@@ -171,9 +175,11 @@ proved to pass.
   format too. [pinned.tests](src/pinned.tests) has 29 messages that must never change, and
   [format.py](test/format.py) compares `encode` and `decode` with a separate model, on 300 agreements
   with no start and 200 with one.
-- That `book` finds the right yesterday in the log, which cells go into each sum, and the book's layout.
+- The rest of `book`: reading each text, finding its yesterday in the log, and the printed lines and totals.
   [book.py](test/book.py) compares it with a separate model, on 800 logs and a whole year. Half of those
   logs have `--from` or `--to`. It also adds up six weeks' books, and compares them with the one for all six.
+- That a command gives an answer whenever its input is good. The proofs say what each step accepts and
+  what a command may print, but don't rule out its stopping with an error for some other reason.
 - That `encode` refuses just those dates for yesterday that aren't earlier, and the wording of errors,
   including the dates and line numbers in them.
 - Which sizes are weak, what the error and the warning say, and that other sizes get neither. All 93

@@ -38,3 +38,44 @@ These are known gaps, or could be what you want. The worst is first. The first f
    and `shearer: A 0..9`, the sheet `A: 0` is encoded as `-h`. `decode AGREEMENT -h` prints the usage and
    exits with 0. The message is read after `--` or on standard input. A real crew is very unlikely to
    meet this, and the default alphabet can't.
+
+## 2027-01-07, a second look at the same code
+
+**I found no bug.** The five items above still stand. I tried what that review didn't:
+- Old copies, built from four earlier commits, on 600 agreements with no start. Today's program read all
+  their messages exactly, and wrote the same ones unless the alphabet was weak.
+- 40 whole seasons through `encode` and `book`, with days off, lost texts, repeats, corrections and changes
+  from a sheet that wasn't kept. All 280 books, for a week or a year, had just the sheets that were meant.
+- Ways to say no that might pass for `--arrived`, such as `--arrived=false`, and counts such as `+5` or `1_0`.
+- The wrong agreement: every other order of six shearers, and every other start within a year. All were refused.
+- Input that comes a byte at a time, from a terminal or a non-blocking pipe, output to a file that fills
+  up partway, odd file names, and other time zones.
+- Crews of 12 to 95 shearers with limits up to 0..999. A message of about 160 characters took at most 1.3 s.
+
+### For the owner to decide
+These follow the rules as they're written, but can give someone the wrong pay. The worst is first. The
+first five use demo/season.txt.
+
+1. **An old `--keep` hides a later correction, with no warning.** Add `LxcvQx27yaU4` and `7CSKBodHVLa5` to
+   demo/texts.txt, and settle 01-11 with `--keep 9`, for Aroha's 230. The crew then corrects her to 240, and
+   `fpJ2Pdes1QY6` is added. The same command still gives 230, and says nothing of the new sheet. Since an
+   old dispute stops every week's book, the office has to repeat its `--keep` all season.
+2. **A sheet that's sent with the wrong date, and then with the right one, is paid twice.** `OsRDoL9BoDj4` is
+   292 sheep on 01-10, and `V0UDoL9BoDj4` is the same counts on 01-11. The book has 584, with no warning.
+   The first line can't be taken out if later changes are from it, as `2XO3mRrk0` is. Sending a sheet of
+   absences for 01-10 and keeping that does work, but no page says so.
+3. **A new shearer or a new limit ends the season's book.** Add `shearer: Hemi 35..70`, and every earlier
+   text is "damaged, or was written under a different agreement". The office needs a second agreement and a
+   second log, and nothing notices a date that's paid from both. README.md doesn't say what to do.
+4. **Taking "the wrong one" out of the log, as NOTES.md advises, can make later days wrong.** The log is
+   `SJM3qexvdfc4` (01-04), `N2rvGB691` (changes from it) and `yVaxSaNEu2r4` (a correction of 01-04 that has
+   the same check). `book` rightly stops. Blank the first line, whose counts were wrong, and it gives 01-05
+   as Aroha 220 and Tui 74, for 221 and 71, with no warning. Unlike item 3 of the last review, this needs no
+   lost text. It's about one correction in 8,191, and no choice of lines gives the right book for both days.
+5. **Under about one agreement in 130, a lost first character gets through far more often than README.md's
+   once in 8,191.** Change the start to 2027-08-16. `rF6qFU8MuyCYkp2` is 495 sheep on 11-15, but without its
+   `r` it's 397 sheep on 11-19. In two such agreements, 18 of 6,000 messages were misread that way. One
+   particular stray character at the front, here `r`, got through in 76 of 1,000.
+6. **A sheet that's cut short in its last count is sent as it stands.** Drop the last two bytes of
+   demo/monday.txt, and Tui's 16 arrives as 1. Writing totals doesn't help, since the cut removes the
+   total too. A missing line feed at the end is the only sign.

@@ -1,13 +1,5 @@
 # Notes
 
-## Open questions
-- **Should trouble on another date stop the book for a pay week?** Today it does. The ticket for `--from`
-  and `--to` says that texts for other dates are ignored, but it doesn't name rule 12, so that rule still
-  covers the whole log. The office has to settle an old dispute with `--keep`, and mend or take out a line
-  that can't be read, before it gets any week. Rule 12 could be narrowed to let off a dispute on another
-  date, and changes for another date whose yesterday isn't found. A damaged text would still have to stop
-  every book, since its date can't be known.
-
 ## Rules that must always hold
 1. The office reads exactly the counts that the crew wrote down, and the date if the sheet has one.
 2. A shearer who was absent is never shown as having sheared none, or the other way round.
@@ -28,7 +20,8 @@
     that the crew's had, and I'm told that date.
 11. The book counts each of its dates exactly once, or shows it as missing. With the same sheets kept,
     neither the order of the texts nor a repeat changes it.
-12. I get no book while a line can't be read or a dispute is unsettled, and I'm told every such line.
+12. I get no book while a line can't be read or a dispute is unsettled, whatever its date, and I'm told
+    every such line.
 13. A sum in the book is `-` if it covers only absences, and is otherwise exact, however large.
 14. A date's line is the same in every book of a log that shows it, with the same sheets kept.
 15. Weeks that follow one another add up to the book for all of their dates, so no day is paid twice or

@@ -81,7 +81,7 @@ is no later than `--to`.
 
 Texts for other dates aren't counted, but can still be a message's yesterday, and `--keep` still counts
 from the top of the log. **A line that can't be read or an unsettled dispute stops the book, even if it's
-for another date** (see the open question in [NOTES.md](NOTES.md)).
+for another date.**
 
 ## The two files
 

@@ -14,9 +14,13 @@ pub const whole_season = Span {}
 
 fn Span.has(self, day: Day) -> Bool { @first <= day <= (@last else calendar.last_day) }
 
-// There's an item for each day from `first` on, which is none if it's missing.
-pub data Book { first: Day = 0, days: List<Sheet?> }
-  where days.size <= calendar.last_day + 1 - first
+// There's an item for every day, which is the sheet that counts for it, or none if it's missing.
+pub type Season = List<Sheet?> where it.size == calendar.last_day + 1
+
+// A book shows the season's days from `first` to `last`.
+pub data Book { season: Season, first: Day, last: Day } where first <= last
+
+fn Book.days(self) -> [Sheet?] { @season[@first..=@last] }
 
 // A mistake in the numbers of the lines to keep.
 pub type BadKeep = no_text(Int) | different_sheets(Int, Int)
@@ -71,7 +75,11 @@ pub fn compile(lines: [Line], keep: [Int], span: Span = whole_season) -> Book {
 
   kept = kept_sheets(lines, keep)
   sheets = sheets_in(lines)
-  unsettled = List.filled_by(calendar.last_day + 1, day => is_unsettled(day, sheets, kept))
+  season =
+    List.filled_by(calendar.last_day + 1, day => { first_on(day, kept) else first_on(day, sheets) })
+
+  disputed = disputed_days(lines, season)
+  unsettled = List.filled_by(disputed.size, day => disputed[day] and first_on(day, kept) is none)
   prove every line in lines {
     (cause_for(line, unsettled) is not none) == is_in_doubt(line, lines, keep)
   }
@@ -80,18 +88,23 @@ pub fn compile(lines: [Line], keep: [Int], span: Span = whole_season) -> Book {
   prove if not doubts.is_empty() { is_in_doubt(lines[doubts[0].line_number - 1], lines, keep) }
   if not doubts.is_empty() { fail Unsettled { doubts } }
 
+  prove is_season_of(season, lines, keep)
   latest = latest_in(span, lines) else fail NoMessage {}
-  last = span.last else latest
-  days = List.filled_by(last - span.first + 1, at => {
-    day = span.first + at
-    first_on(day, kept) else first_on(day, sheets)
-  })
-
-  Book { first: span.first, days }
+  Book { season, first: span.first, last: span.last else latest }
 }
 
 // Returns the last day of the span that a sheet was read for, if there is one.
 pub fn latest_in(span: Span, lines: [Line]) -> Day? {
+  claim if result is some(day) {
+    span.has(day) and any line in lines { line is :read(sheet) and sheet.day == day }
+  }
+
+  claim every line in lines {
+    if line is :read(sheet) and sheet.day is some(day) and span.has(day) {
+      result is some(latest) and day <= latest
+    }
+  }
+
   lines.filter_map(line => line.sheet()?.day).filter(day => span.has(day)).max()
 }
 
@@ -155,17 +168,25 @@ fn cause_for(line: Line, unsettled: [Bool]) -> Cause? {
   }
 }
 
-fn is_unsettled(day: Int, sheets: [Sheet], kept: [Sheet]) -> Bool {
-  claim every sheet in sheets {
-    if sheet.day == day {
-      result
-        == ((any other in sheets { other.day == day and other != sheet })
-          and every other in kept { other.day != day })
+// Says of each day whether the log has any sheet for it but the season's.
+fn disputed_days(lines: [Line], season: Season) -> List<Bool> {
+  claim result.size == season.size
+  claim every day, is_disputed in result {
+    is_disputed == any line in lines { is_other_sheet(line, day, season) }
+  }
+
+  var disputed = List.filled(season.size, false)
+  for at, line in lines {
+    invariant every day, is_disputed in disputed {
+      is_disputed == any i in 0..at { is_other_sheet(lines[i], day, season) }
+    }
+
+    if line is :read(sheet) and sheet.day is some(day) and season[day] != sheet {
+      disputed[day] = true
     }
   }
 
-  first = first_on(day, sheets) else return false
-  first_on(day, kept) is none and sheets.any(sheet => sheet.day == day and sheet != first)
+  disputed
 }
 
 fn first_on(day: Int, sheets: [Sheet]) -> Sheet? {
@@ -176,21 +197,21 @@ fn first_on(day: Int, sheets: [Sheet]) -> Sheet? {
 }
 
 pub fn Book.text(self, agreement: Agreement, start: Start) -> Text {
-  require @days.all(counted => counted?.fits(agreement) else true)
+  require @season.all(counted => counted?.fits(agreement) else true)
 
   var text = ""
-  for at, counted in @days {
+  for at, counted in @days() {
     tallies = if counted is some(sheet) { tallies_of(sheet, agreement) } else { "missing" }
     text.add("{calendar.date_of(start, @first + at)}: {tallies}\n")
   }
 
-  sheets = @days.filter_map(counted => counted)
+  sheets = @days().filter_map(counted => counted)
   for at, shearer in agreement.shearers {
     text.add("{shearer.name}: {sum_text(sheets.flat_map(sheet => sheet.rows[at]))}\n")
   }
 
   total = sum_text(sheets.flat_map(sheet => sheet.cells()))
-  text.add("# total: {total}, days missing: {@days.size - sheets.size}\n")
+  text.add("# total: {total}, days missing: {@days().size - sheets.size}\n")
   text
 }
 

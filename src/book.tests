@@ -9,9 +9,9 @@ fn disputed(line_number: Int, day: Day) -> Doubt { Doubt { line_number, cause: :
 const garbled = Problem.refused(:damaged)
 
 test "each date counts once, from the start to the latest" {
-  expect compile([line_on(3, 7), :blank, line_on(1, 7), line_on(3, 7)], []).days
+  expect compile([line_on(3, 7), :blank, line_on(1, 7), line_on(3, 7)], []).days()
     == [none, sheet_on(1, 7), none, sheet_on(3, 7)]
-  expect compile([line_on(365, 7)], []).days.size == 366
+  expect compile([line_on(365, 7)], []).days().size == 366
 }
 
 test "a log with no message has no book" {
@@ -38,8 +38,8 @@ test "every line that can't be read or is disputed is named" {
 
 test "keeping a line settles its date, and no other" {
   lines: List<Line> = [line_on(0, 7), line_on(0, 8), line_on(1, 7), line_on(1, 8), line_on(0, 8)]
-  expect compile(lines, [1, 4]).days == [sheet_on(0, 7), sheet_on(1, 8)]
-  expect compile(lines, [3, 5, 2, 2]).days == [sheet_on(0, 8), sheet_on(1, 7)]
+  expect compile(lines, [1, 4]).days() == [sheet_on(0, 7), sheet_on(1, 8)]
+  expect compile(lines, [3, 5, 2, 2]).days() == [sheet_on(0, 8), sheet_on(1, 7)]
   expect compile(lines, [2]) fails Unsettled { doubts: [disputed(3, 1), disputed(4, 1)] }
 }
 
@@ -54,11 +54,14 @@ test "a blank line, one that isn't there or two sheets for a date can't be kept"
 
 test "a span has both of its ends, and with no last day it ends at the log's latest" {
   lines: List<Line> = [line_on(4, 7), line_on(1, 7), line_on(2, 7)]
-  expect compile(lines, [], Span { first: 2, last: 2 }) == Book { first: 2, days: [sheet_on(2, 7)] }
-  expect compile(lines, [], Span { last: 3 }).days == [none, sheet_on(1, 7), sheet_on(2, 7), none]
-  expect compile(lines, [], Span { first: 3 }).days == [none, sheet_on(4, 7)]
-  expect compile(lines, [], Span { first: 4, last: 6 }).days == [sheet_on(4, 7), none, none]
-  expect compile(lines, [], Span { first: 4, last: 365 }).days.size == 362
+  one_day = compile(lines, [], Span { first: 2, last: 2 })
+  expect one_day.first == 2 and one_day.days() == [sheet_on(2, 7)]
+  expect one_day.season[..6] == [none, sheet_on(1, 7), sheet_on(2, 7), none, sheet_on(4, 7), none]
+
+  expect compile(lines, [], Span { last: 3 }).days() == [none, sheet_on(1, 7), sheet_on(2, 7), none]
+  expect compile(lines, [], Span { first: 3 }).days() == [none, sheet_on(4, 7)]
+  expect compile(lines, [], Span { first: 4, last: 6 }).days() == [sheet_on(4, 7), none, none]
+  expect compile(lines, [], Span { first: 4, last: 365 }).days().size == 362
 
   empty = each(Span { last: 0 }, Span { first: 3, last: 3 }, Span { first: 5 }, Span { first: 365 })
   expect compile(lines, [], empty) fails NoMessage {}
@@ -74,14 +77,16 @@ test "a doubt stops the book for any span" {
 
 test "lines to keep are numbered through the whole log, whatever the span" {
   lines: List<Line> = [line_on(0, 7), line_on(0, 8), :blank, line_on(3, 7), line_on(3, 8)]
-  expect compile(lines, [1, 5], Span { first: 3 }).days == [sheet_on(3, 8)]
+  expect compile(lines, [1, 5], Span { first: 3 }).days() == [sheet_on(3, 8)]
   expect compile(lines, [1, 2, 5], Span { first: 3 }) fails BadKeep.different_sheets(1, 2)
 }
 
 fn printed(days: [Sheet?], first: Day = 0) -> Text {
   crew =
     agreement.parse("periods: 2\nchange: 1\nstart: 2028-02-28\nshearer: Z 0..9\nshearer: A 0..9")
-  Book { first, days: copy days }.text(crew, crew.start else panic("it has one"))
+  season = List.filled_by(calendar.last_day + 1, day => days.get(day - first) else none)
+  book = Book { season, first, last: first + days.size - 1 }
+  book.text(crew, crew.start else panic("it has one"))
 }
 
 test "a sum is a dash only if it covers nothing but absences" {

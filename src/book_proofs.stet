@@ -22,8 +22,8 @@ pub fn day_is_the_same(lines: [Line], keep: [Int], a: Span, b: Span, day: Day) -
 
   one = outcome(lines, keep, a) else return true
   other = outcome(lines, keep, b) else return true
-  in_one = one.days.get(day - one.first) else return true
-  in_other = other.days.get(day - other.first) else return true
+  in_one = one.days().get(day - one.first) else return true
+  in_other = other.days().get(day - other.first) else return true
   in_one == in_other
 }
 
@@ -37,15 +37,15 @@ pub fn weeks_add_up(lines: [Line], keep: [Int], both: Span, cut: Day) -> Bool {
 
   whole = outcome(lines, keep, both) else return true
   size = cut - both.first
-  if size >= whole.days.size { return true }
+  if size >= whole.days().size { return true }
 
   earlier = outcome(lines, keep, Span { first: both.first, last: cut - 1 })
   later = outcome(lines, keep, Span { first: cut, last: both.last })
-  has_just(earlier, whole.days[..size]) and has_just(later, whole.days[size..])
+  has_just(earlier, whole.days()[..size]) and has_just(later, whole.days()[size..])
 }
 
 fn has_just(week: Book?, days: [Sheet?]) -> Bool {
-  if week is some(made) { made.days == days } else { days.all(counted => counted is none) }
+  if week is some(made) { made.days() == days } else { days.all(counted => counted is none) }
 }
 
 fn outcome(lines: [Line], keep: [Int], span: Span) -> Book? {
@@ -54,30 +54,36 @@ fn outcome(lines: [Line], keep: [Int], span: Span) -> Book? {
 
 spec fn Book.is_of(self, lines: [Line], keep: [Int], span: Span) -> Bool {
   @first == span.first
-    and @days.size > 0
     and (match span.last {
-      some(last) => @first + @days.size - 1 == last
-      none => @days[@days.size - 1] is not none
+      some(last) => @last == last
+      none => is_latest(@last, @season)
     })
-    // What's counted is one of the log's sheets, under its own date.
-    and (every at, counted in @days {
-      if counted is some(sheet) {
-        sheet.day == @first + at and lines.has(:read(sheet))
-      } else {
-        true
-      }
-    })
-    // Each of the log's sheets for those days is counted, unless another was kept for its date.
+    and is_season_of(@season, lines, keep)
+}
+
+spec fn is_latest(last: Day, season: Season) -> Bool {
+  season[last] is not none and every day, counted in season { day <= last or counted is none }
+}
+
+spec fn is_season_of(season: Season, lines: [Line], keep: [Int]) -> Bool {
+  // What's counted is one of the log's sheets, under its own date.
+  (every day, counted in season {
+    if counted is some(sheet) { sheet.day == day and lines.has(:read(sheet)) } else { true }
+  })
+    // Each of the log's sheets is counted, unless another was kept for its date.
     and every line in lines {
-      if line is :read(sheet) and sheet.day is some(day) and is_wanted(sheet, span) {
-        0 <= day - @first < @days.size
-          and @days[day - @first] is some(counted)
+      if line is :read(sheet) and sheet.day is some(day) {
+        season[day] is some(counted)
           and (counted == sheet
             or (is_kept(counted, lines, keep) and not is_kept(sheet, lines, keep)))
       } else {
         true
       }
     }
+}
+
+spec fn is_other_sheet(line: Line, day: Int, season: [Sheet?]) -> Bool {
+  line is :read(sheet) and sheet.day == day and 0 <= day < season.size and season[day] != sheet
 }
 
 spec fn is_wanted(sheet: Sheet, span: Span) -> Bool {

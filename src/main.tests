@@ -621,3 +621,45 @@ test "a mistake in --from or --to exits with 2, whatever the log holds" with sce
       == stopped(2, "a book needs an agreement with a start date")
   })
 }
+
+// This is README.md's log, of seven lines.
+const demo_log = "LUZUOsMm1uB\nSJM3qexvdfc4\n\nN2rvGB691\nKfcC0\ndb81CeOTm9k4\nSJM3qexvdfc4\n"
+
+test "a book names every sheet for a disputed date, even one sent after --keep" with scenarios {
+  with_tool(() => {
+    corrected_twice = demo_log + "LxcvQx27yaU4\n7CSKBodHVLa5\nfpJ2Pdes1QY6\n"
+    listed = """
+      tally: line 8: set aside: 2027-01-11: Aroha 220, Bill -, Tui 70 = 290
+      tally: line 9: kept: 2027-01-11: Aroha 230, Bill -, Tui 70 = 300
+      tally: line 10: set aside: 2027-01-11: Aroha 240, Bill -, Tui 72 = 312
+
+      """
+
+    expect book_of(corrected_twice, "--keep 9 --from 2027-01-11") == CommandResult {
+      stdout: """
+        2027-01-11: Aroha 230, Bill -, Tui 70 = 300
+        Aroha: 230
+        Bill: -
+        Tui: 70
+        # total: 300, days missing: 0
+
+        """,
+      stderr: listed,
+    }
+
+    // They're listed in a book for other dates too. Line 2 is kept, but its date isn't disputed.
+    week = "--from 2027-01-05 --to 2027-01-07"
+    expect book_of(corrected_twice, "--keep 9 --keep 2 {week}")
+      == CommandResult { stdout: book_of(demo_log, week).stdout, stderr: listed }
+
+    // A repeat of the kept sheet is kept, though --keep doesn't name its line.
+    repeated = corrected_twice + "\n7CSKBodHVLa5\nLxcvQx27yaU4\n"
+    expect book_of(repeated, "--keep 9").stderr
+      == listed
+        + "tally: line 12: kept: 2027-01-11: Aroha 230, Bill -, Tui 70 = 300\n"
+        + "tally: line 13: set aside: 2027-01-11: Aroha 220, Bill -, Tui 70 = 290\n"
+
+    expect book_of(corrected_twice, "--keep 9 --from 2027-01-12")
+      == stopped(1, "the log has no message for those dates")
+  })
+}

@@ -195,6 +195,11 @@ fn make_book(agreed: Agreement, log_path: Path?, options: Book) {
     }
   }
 
+  // The office gets no book until it has been told of every sheet that doesn't count.
+  claim before print(_) {
+    every book.compile(lines, _, _) returned compiled { has_named_set_aside(lines, compiled) }
+  }
+
   start = agreed.start else fail Stop {
     exit_code: exit_bad_input,
     reason: "a book needs an agreement with a start date",
@@ -224,6 +229,16 @@ fn make_book(agreed: Agreement, log_path: Path?, options: Book) {
 
   warn_if_weak(agreed)
   print(compiled.text(agreed, start))
+}
+
+spec fn has_named_set_aside(lines: [log.Line], compiled: book.Book) -> Bool {
+  every at, line in lines {
+    if line is :read(sheet) and sheet.day is some(day) and compiled.season[day] != sheet {
+      any io.print_error(said) returned _ { said.starts_with("tally: line {at + 1}: set aside: ") }
+    } else {
+      true
+    }
+  }
 }
 
 fn parse_span(options: Book, start: Start) -> Span {

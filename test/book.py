@@ -32,24 +32,35 @@ def added(rows):
     return sum(counts) if counts else ABSENT
 
 
+def figures_of(crew, rows):
+    by_shearer = [f"{name} {added([row])}" for (name, _, _), row in zip(crew["shearers"], rows)]
+    return f"{', '.join(by_shearer)} = {added(rows)}"
+
+
 def book_text(crew, counted, days):
-    names = [name for name, _, _ in crew["shearers"]]
     lines = []
     for day in days:
-        tallies = "missing"
-        if day in counted:
-            tallies = ", ".join(f"{name} {added([row])}" for name, row in zip(names, counted[day]))
-            tallies += f" = {added(counted[day])}"
+        tallies = figures_of(crew, counted[day]) if day in counted else "missing"
         lines.append(f"{date_of(crew, day)}: {tallies}")
-    for at, name in enumerate(names):
+    for at, (name, _, _) in enumerate(crew["shearers"]):
         lines.append(f"{name}: {added(rows[at] for rows in counted.values())}")
     total = added(row for rows in counted.values() for row in rows)
     lines.append(f"# total: {total}, days missing: {len(days) - len(counted)}")
     return "".join(line + "\n" for line in lines)
 
 
+def disputed_lines(crew, read, kept):
+    return [f"tally: line {number}: {'kept' if sheet in kept else 'set aside'}: "
+            f"{date_of(crew, sheet.day)}: {figures_of(crew, sheet.rows)}"
+            for number, sheet in read.items()
+            if any(other.day == sheet.day and other != sheet for other in read.values())]
+
+
 def model(crew, log, keep, first=None, last=None):
-    """Returns the exit code, the output, and the dates in the error for each line that's named."""
+    """Returns the exit code, the output, and what's said on standard error.
+
+    With a book that's each line, and with a refusal it's the dates for each line that's named.
+    """
     asked = range(first or 0, (365 if last is None else last) + 1)
     if not asked or asked[0] < 0 or asked[-1] > 365:
         return 2, "", {}
@@ -71,7 +82,7 @@ def model(crew, log, keep, first=None, last=None):
     if named or not counted:
         return 1, "", named
     days = range(asked[0], (max(counted) if last is None else last) + 1)
-    return 0, book_text(crew, counted, days), {}
+    return 0, book_text(crew, counted, days), disputed_lines(crew, read, kept)
 
 
 def book(crew, log, keep, first=None, last=None):
@@ -81,7 +92,13 @@ def book(crew, log, keep, first=None, last=None):
     text = "".join(line.text + rng.choice(["\n", "\r\n"]) for line in log)
     run = subprocess.run(command, input=text.encode(), capture_output=True)
     errors = run.stderr.decode()
-    assert ("warning" in errors) == (run.returncode == 0 and len(crew["alphabet"]) in WEAK_SIZES)
+    if run.returncode == 0:
+        said = errors.splitlines()
+        if len(crew["alphabet"]) in WEAK_SIZES:
+            assert said.pop(0).startswith("tally: warning: an alphabet of")
+        return 0, run.stdout.decode(), said
+
+    assert not re.search("warning|kept|set aside", errors)
     named = {int(number): re.findall(r"\d{4}-\d\d-\d\d", reason)
              for number, reason in re.findall(r"line (\d+): (.*)", errors)}
     return run.returncode, run.stdout.decode(), named
@@ -170,10 +187,10 @@ def whole_year():
     for day in range(1, 366):
         sheets.append(Sheet(day, draw_next_day(crew, sheets[-1].rows)))
     log = [sent(crew, sheet, base) for sheet, base in zip(sheets, [None, *sheets])]
-    assert book(crew, log[::-1] * 100, []) == (0, book_text(crew, dict(sheets), range(366)), {})
+    assert book(crew, log[::-1] * 100, []) == (0, book_text(crew, dict(sheets), range(366)), [])
 
     last_week = book_text(crew, dict(sheets[359:]), range(359, 366))
-    assert book(crew, log[::-1] * 100, [], 359, 365) == (0, last_week, {})
+    assert book(crew, log[::-1] * 100, [], 359, 365) == (0, last_week, [])
 
     # The last of these weeks runs past the log's latest date.
     weeks_add_up(crew, log[:40], 2, 6)

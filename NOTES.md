@@ -26,6 +26,7 @@
 14. A date's line is the same in every book of a log that shows it, with the same sheets kept.
 15. Weeks that follow one another add up to the book for all of their dates, so no day is paid twice or
     dropped.
+16. I never get a book without being told of every sheet that it set aside.
 
 ## Other rules
 - The day's total travels in the same number as the sheet's position. Each shearer's and each period's
@@ -49,8 +50,8 @@
 - `--yesterday` without `--arrived` gives absolute counts and a note. `--arrived` alone is an error.
 - `encode` refuses a weak alphabet before it reads any sheet. A mistake in the command line or in the
   agreement is reported first.
-- The warning of a weak alphabet comes before the sheet or the book, and not with a refusal. If standard
-  error can't be written, the sheet or the book is still printed.
+- Warnings, and the lines that are kept or set aside, come before the output, and not with a refusal. If
+  standard error can't be written, the output is still printed.
 - Without a `start`, a message carries no date, and `date` is a name like any other.
 - The program saves nothing, and never looks at the clock. The book is made afresh from the log.
 - A count or a total may have leading zeros.

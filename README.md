@@ -62,6 +62,14 @@ changes may be from it. If a line can't be read, a dispute is unsettled or there
 prints no counts, names every such line and exits with 1. Keeping a line that's blank or isn't there,
 or two different sheets for one date, exits with 2.
 
+**Read standard error before you pay.** An old `--keep` still holds when a later correction arrives. So
+with a book, it lists every line that has a sheet for a disputed date, in the log's order, including
+repeats and dates outside the book. A line is `kept` if its sheet is the one that counts.
+
+    tally: line 8: set aside: 2027-01-11: Aroha 220, Bill -, Tui 70 = 290
+    tally: line 9: kept: 2027-01-11: Aroha 230, Bill -, Tui 70 = 300
+    tally: line 10: set aside: 2027-01-11: Aroha 240, Bill -, Tui 72 = 312
+
 For a pay week, give the book's first date, its last or both. The totals and the days missing then cover
 just those dates.
 
@@ -159,6 +167,9 @@ proved is the step between them, which chooses the sheets that count
 - **When there's a book.** There's one exactly when `--keep` is valid, one of the book's dates has a
   sheet, and no line of the whole log was found unreadable or is in an unsettled dispute. If such lines
   stop the book, the refusal lists just those.
+- **Sheets that are set aside.** No book is printed until each line whose sheet doesn't count has been
+  named as `set aside` on standard error. If that's closed or full, the list is lost. The dates and figures
+  in the list, its order and the printing of its `kept` lines are only tested.
 - **Pay weeks.** `--from` and `--to` are accepted exactly when they're real dates, in range and in order.
   With the same lines kept, a date has the same sheet, or is missing, in every book of a log that shows
   it. If a book's dates are cut in two, the two books count just its sheets, each once.

@@ -196,6 +196,36 @@ fn first_on(day: Int, sheets: [Sheet]) -> Sheet? {
   sheets.first_where(sheet => sheet.day == day)
 }
 
+// What became of a line that has a sheet for a disputed date.
+pub data Ruling { line_number: Int, day: Day, sheet: read Sheet, is_kept: Bool }
+
+// `lines` are those that the book was compiled from. The rulings are in their order.
+pub fn Book.rulings(self, lines: [Line]) -> List<Ruling> {
+  from lines
+
+  claim are_rulings_before(result, lines.size, lines, @season)
+
+  disputed = disputed_days(lines, @season)
+  var rulings = List<Ruling>()
+  for at, line in lines {
+    invariant are_rulings_before(rulings, at, lines, @season)
+
+    if line is :read(sheet) and sheet.day is some(day) and disputed[day] {
+      rulings.push(Ruling { line_number: at + 1, day, sheet, is_kept: @season[day] == sheet })
+    }
+  }
+
+  rulings
+}
+
+pub fn Ruling.text(self, agreement: Agreement, start: Start) -> Text {
+  require @sheet.fits(agreement)
+
+  verdict = if @is_kept { "kept" } else { "set aside" }
+  date = calendar.date_of(start, @day)
+  "line {@line_number}: {verdict}: {date}: {tallies_of(@sheet, agreement)}"
+}
+
 pub fn Book.text(self, agreement: Agreement, start: Start) -> Text {
   require @season.all(counted => counted?.fits(agreement) else true)
 

@@ -133,3 +133,26 @@ spec fn are_doubts_before(doubts: [Doubt], end: Int, lines: [Line], unsettled: [
       cause_for(lines[at], unsettled) is none or any doubt in doubts { doubt.line_number == at + 1 }
     }
 }
+
+// There's a ruling for each line before `end` that has a sheet for a disputed date, and no other.
+spec fn are_rulings_before(rulings: [Ruling], end: Int, lines: [Line], season: Season) -> Bool {
+  require 0 <= end <= lines.size
+
+  (every ruling in rulings {
+    1 <= ruling.line_number <= end
+      and lines[ruling.line_number - 1] is :read(sheet)
+      and sheet == ruling.sheet
+      and sheet.day == ruling.day
+      and ruling.is_kept == (season[ruling.day] == sheet)
+      and any line in lines { is_other_sheet(line, ruling.day, season) }
+  })
+    and every at in 0..end {
+      if lines[at] is :read(sheet)
+          and sheet.day is some(day)
+          and (any line in lines { is_other_sheet(line, day, season) }) {
+        any ruling in rulings { ruling.line_number == at + 1 }
+      } else {
+        true
+      }
+    }
+}

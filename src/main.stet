@@ -228,17 +228,37 @@ fn make_book(agreed: Agreement, log_path: Path?, options: Book) {
   }
 
   warn_if_weak(agreed)
+  list_disputed(lines, compiled, agreed, start)
   print(compiled.text(agreed, start))
+}
+
+fn list_disputed(lines: [log.Line], compiled: book.Book, agreed: Agreement, start: Start) {
+  proved require every line in lines { line.fits(agreed) }
+
+  claim has_named_set_aside(lines, compiled)
+
+  rulings = compiled.rulings(lines)
+  for done, ruling in rulings {
+    invariant every i in 0..done {
+      rulings[i].is_kept or has_said_set_aside(rulings[i].line_number)
+    }
+
+    io.print_error("tally: {ruling.text(agreed, start)}")
+  }
 }
 
 spec fn has_named_set_aside(lines: [log.Line], compiled: book.Book) -> Bool {
   every at, line in lines {
     if line is :read(sheet) and sheet.day is some(day) and compiled.season[day] != sheet {
-      any io.print_error(said) returned _ { said.starts_with("tally: line {at + 1}: set aside: ") }
+      has_said_set_aside(at + 1)
     } else {
       true
     }
   }
+}
+
+spec fn has_said_set_aside(line_number: Int) -> Bool {
+  any io.print_error(said) returned _ { said.starts_with("tally: line {line_number}: set aside: ") }
 }
 
 fn parse_span(options: Book, start: Start) -> Span {

@@ -418,6 +418,11 @@ test "a correction is a dispute until a line is kept" with scenarios {
         # total: 778, days missing: 1
 
         """,
+      stderr: """
+        tally: line 1: set aside: 2027-01-05: Aroha 221, Bill -, Tui 71 = 292
+        tally: line 4: kept: 2027-01-05: Aroha 231, Bill -, Tui 71 = 302
+
+        """,
     }
 
     expect run_command("book crew --keep 1 --keep 4", input: corrected_log)
@@ -472,6 +477,12 @@ const fortnight_log = "g4oROW5fOyjBoi1\nq41cqHAfROL0\nwtZIILLT3edB6\ndFbyxwb71R\
   + "OEQLLBMfqYgJ0\ndFbyxwb71R\nK4Qs6qywUbDzni1\n"
 
 const correction_for_12th = "gQs0u8oTS5Gb3\n"
+
+const rulings_for_12th = """
+  tally: line 3: set aside: 2027-01-12: Aroha 223, Bill -, Tui 0 = 223
+  tally: line 9: kept: 2027-01-12: Aroha 233, Bill -, Tui 0 = 233
+
+  """
 
 fn book_of(texts: Str, options: Str) -> CommandResult {
   write_file("crew", three_shearers)
@@ -563,6 +574,7 @@ test "--keep counts from the top of the log, in a book of one date" with scenari
         # total: 233, days missing: 0
 
         """,
+      stderr: rulings_for_12th,
     }
   })
 }
@@ -584,7 +596,7 @@ test "a dispute or an unread line stops the book for other dates too" with scena
     expect book_of(corrected, "--from 2027-01-18")
       == unsettled(["line 3: {dispute}", "line 9: {dispute}"])
     expect book_of(corrected, "--from 2027-01-18 --keep 9")
-      == book_of(fortnight_log, "--from 2027-01-18")
+      == CommandResult { ..book_of(fortnight_log, "--from 2027-01-18"), stderr: rulings_for_12th }
 
     orphan = "the message has changes from a sheet for 2027-01-05, which the log doesn't have"
     expect book_of(fortnight_log + "8N1j5tdpud32vj4", "--from 2027-01-11")

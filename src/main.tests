@@ -675,3 +675,40 @@ test "a book names every sheet for a disputed date, even one sent after --keep" 
       == stopped(1, "the log has no message for those dates")
   })
 }
+
+// The same counts were sent for January 10 and then the 11th. The 12th has changes from the 10th.
+const misdated_log = "OsRDoL9BoDj4\nV0UDoL9BoDj4\n2XO3mRrk0\n"
+
+test "a book warns if one of its days has another date's counts" with scenarios {
+  with_tool(() => {
+    warning = "tally: warning: same counts on 2027-01-10, 2027-01-11\n"
+    from_11th = """
+      2027-01-11: Aroha 220, Bill -, Tui 72 = 292
+      2027-01-12: Aroha 221, Bill -, Tui 71 = 292
+      Aroha: 441
+      Bill: -
+      Tui: 143
+      # total: 584, days missing: 0
+
+      """
+
+    expect book_of(misdated_log, "--from 2027-01-11")
+      == CommandResult { stdout: from_11th, stderr: warning }
+    expect book_of(misdated_log, "--to 2027-01-10").stderr == warning
+    expect book_of(misdated_log, "--from 2027-01-12").stderr == ""
+
+    // Days can truly match, so both still count.
+    both = book_of(misdated_log, "--from 2027-01-10")
+    expect both.stdout.ends_with("# total: 876, days missing: 0\n") and both.stderr == warning
+
+    // Keeping a sheet of absences cancels the 10th.
+    expect book_of(misdated_log + "YvgC0\n", "--keep 4 --from 2027-01-10") == CommandResult {
+      stdout: "2027-01-10: Aroha -, Bill -, Tui - = -\n{from_11th}",
+      stderr: """
+        tally: line 1: set aside: 2027-01-10: Aroha 220, Bill -, Tui 72 = 292
+        tally: line 4: kept: 2027-01-10: Aroha -, Bill -, Tui - = -
+
+        """,
+    }
+  })
+}

@@ -82,6 +82,18 @@ spec fn is_season_of(season: Season, lines: [Line], keep: [Int]) -> Bool {
     }
 }
 
+// `day` is one of the book's working days, and has exactly the other date's counts.
+pub spec fn Book.may_pay_twice(self, day: Day, other: Day) -> Bool {
+  @first <= day <= @last
+    and other != day
+    and @season[day] is some(sheet)
+    and @season[other] is some(twin)
+    and sheet.rows == twin.rows
+    and any row in sheet.rows {
+      any cell in row { cell is :sheared(count) and count > 0 }
+    }
+}
+
 spec fn is_other_sheet(line: Line, day: Int, season: [Sheet?]) -> Bool {
   line is :read(sheet) and sheet.day == day and 0 <= day < season.size and season[day] != sheet
 }

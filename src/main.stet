@@ -2,6 +2,7 @@
 import cli
 import io
 import system
+import time
 import unicode
 import ./agreement { Agreement }
 import ./book { BadKeep, NoMessage, Span, Unsettled }
@@ -200,6 +201,12 @@ fn make_book(agreed: Agreement, log_path: Path?, options: Book) {
     every book.compile(lines, _, _) returned compiled { has_named_set_aside(lines, compiled) }
   }
 
+  // Nor until it has been warned of each day that it may be about to pay twice.
+  claim before print(_) {
+    agreed.start is some(start)
+      and every book.compile(_, _, _) returned compiled { has_named_matches(compiled, start) }
+  }
+
   start = agreed.start else fail Stop {
     exit_code: exit_bad_input,
     reason: "a book needs an agreement with a start date",
@@ -259,6 +266,18 @@ spec fn has_named_set_aside(lines: [log.Line], compiled: book.Book) -> Bool {
 
 spec fn has_said_set_aside(line_number: Int) -> Bool {
   any io.print_error(said) returned _ { said.starts_with("tally: line {line_number}: set aside: ") }
+}
+
+spec fn has_named_matches(compiled: book.Book, start: Start) -> Bool {
+  every day: Day {
+    every other: Day {
+      not compiled.may_pay_twice(day, other) or any io.print_error(said) returned _ {
+        said.starts_with("tally: warning: same counts on ")
+          and said.contains(time.date_text(calendar.date_of(start, day)))
+          and said.contains(time.date_text(calendar.date_of(start, other)))
+      }
+    }
+  }
 }
 
 fn parse_span(options: Book, start: Start) -> Span {

@@ -56,6 +56,17 @@ def disputed_lines(crew, read, kept):
             if any(other.day == sheet.day and other != sheet for other in read.values())]
 
 
+def same_counts(crew, season, days):
+    warnings = []
+    for day, rows in sorted(season.items()):
+        group = sorted(other for other in season if season[other] == rows)
+        has_sheep = added(rows) not in [ABSENT, 0]
+        if group[1:] and day == group[0] and has_sheep and set(group) & set(days):
+            dates = ", ".join(str(date_of(crew, other)) for other in group)
+            warnings.append(f"tally: warning: same counts on {dates}")
+    return warnings
+
+
 def model(crew, log, keep, first=None, last=None):
     """Returns the exit code, the output, and what's said on standard error.
 
@@ -78,11 +89,13 @@ def model(crew, log, keep, first=None, last=None):
         elif all(sheet.day != line.sheet.day for sheet in kept):
             if any(sheet.day == line.sheet.day and sheet != line.sheet for sheet in read.values()):
                 named[number] = [str(date_of(crew, line.sheet.day))]
-    counted = {day: rows for day, rows in [*read.values(), *kept] if day in asked}
+    season = dict([*read.values(), *kept])
+    counted = {day: rows for day, rows in season.items() if day in asked}
     if named or not counted:
         return 1, "", named
     days = range(asked[0], (max(counted) if last is None else last) + 1)
-    return 0, book_text(crew, counted, days), disputed_lines(crew, read, kept)
+    said = disputed_lines(crew, read, kept) + same_counts(crew, season, days)
+    return 0, book_text(crew, counted, days), said
 
 
 def book(crew, log, keep, first=None, last=None):
@@ -108,13 +121,25 @@ def with_first_cell(sheet, cell):
     return Sheet(sheet.day, [[cell, *sheet.rows[0][1:]], *sheet.rows[1:]])
 
 
+def draw_rows(crew, earlier):
+    """Some have an earlier date's counts, or all but one of them, and some have no sheep."""
+    chance = rng.random()
+    if earlier and chance < 0.3:
+        return rng.choice(earlier).rows
+    if earlier and chance < 0.4:
+        return with_first_cell(rng.choice(earlier), rng.choice([ABSENT, 0, 1])).rows
+    if chance > 0.9:
+        return [[rng.choice([ABSENT, 0]) for _ in range(crew["periods"])] for _ in crew["shearers"]]
+    return draw_sheet(crew)
+
+
 def draw_log(crew):
-    """Some texts are lost, corrected, sent both ways, damaged or blank."""
+    """Some texts are lost, corrected, misdated, sent both ways, damaged or blank."""
     log, sheets = [], []
     for day in sorted(rng.sample([0, 1, 2, 3, 4, 59, 200, 364, 365], rng.randint(0, 6))):
         earlier = list(sheets)
         for _ in range(rng.choice([1, 1, 1, 1, 2, 3])):
-            sheet = Sheet(day, draw_sheet(crew))
+            sheet = Sheet(day, draw_rows(crew, earlier))
             if rng.random() < 0.05:  # These two have the same check.
                 sheet = with_first_cell(sheet, ABSENT)
                 log += [sent(crew, sheet), sent(crew, with_first_cell(sheet, 8190))]

@@ -27,6 +27,8 @@
 15. Weeks that follow one another add up to the book for all of their dates, so no day is paid twice or
     dropped.
 16. I never get a book without being told of every sheet that it set aside.
+17. I never get a book without a warning if one of its working days has exactly another date's counts. A
+    working day has at least one sheep.
 
 ## Other rules
 - The day's total travels in the same number as the sheet's position. Each shearer's and each period's
@@ -52,6 +54,8 @@
   agreement is reported first.
 - Warnings, and the lines that are kept or set aside, come before the output, and not with a refusal. If
   standard error can't be written, the output is still printed.
+- With a book, the warning of a weak alphabet is first, then the lines that are kept or set aside, and then
+  the warnings of the same counts, by their earliest dates.
 - Without a `start`, a message carries no date, and `date` is a name like any other.
 - The program saves nothing, and never looks at the clock. The book is made afresh from the log.
 - A count or a total may have leading zeros.

@@ -70,6 +70,17 @@ repeats and dates outside the book. A line is `kept` if its sheet is the one tha
     tally: line 9: kept: 2027-01-11: Aroha 230, Bill -, Tui 70 = 300
     tally: line 10: set aside: 2027-01-11: Aroha 240, Bill -, Tui 72 = 312
 
+A sheet that's sent with the wrong date, and then with the right one, is in the book twice. So `book` warns
+if the sheets that count for several dates match in every count and absence, have at least one sheep, and
+one of those dates is in the book. Each such group gets one line.
+
+    tally: warning: same counts on 2027-01-10, 2027-01-11
+
+**Days can truly match, so they all still count.** There's no warning if the second sheet changed a count as
+well as the date. Keeping a sheet of absences cancels a date: encode one for the wrong date, with `-` for
+every count, add it to the log and `--keep` its line. Leave the misdated sheet in, since later changes may
+be from it.
+
 For a pay week, give the book's first date, its last or both. The totals and the days missing then cover
 just those dates.
 
@@ -170,6 +181,9 @@ proved is the step between them, which chooses the sheets that count
 - **Sheets that are set aside.** No book is printed until each line whose sheet doesn't count has been
   named as `set aside` on standard error. If that's closed or full, the list is lost. The dates and figures
   in the list, its order and the printing of its `kept` lines are only tested.
+- **The same counts.** If one of a book's days has a sheep, and has exactly the counts of the sheet that
+  counts for another date, a warning that names both dates is sent to standard error before the book. That
+  each group gets one line, in order, and that no other dates are warned of, is only tested.
 - **Pay weeks.** `--from` and `--to` are accepted exactly when they're real dates, in range and in order.
   With the same lines kept, a date has the same sheet, or is missing, in every book of a log that shows
   it. If a book's dates are cut in two, the two books count just its sheets, each once.

@@ -4,7 +4,7 @@ part book_proofs
 import ./agreement { Agreement }
 import ./calendar { Day, Start }
 import ./log { Line, Problem }
-import ./sheet { Sheet, sum_text }
+import ./sheet { Cell, Sheet, sum_text }
 
 // The days that a book is asked for, including both ends. With no `last`, it ends at the log's
 // latest.
@@ -224,6 +224,33 @@ pub fn Ruling.text(self, agreement: Agreement, start: Start) -> Text {
   verdict = if @is_kept { "kept" } else { "set aside" }
   date = calendar.date_of(start, @day)
   "line {@line_number}: {verdict}: {date}: {tallies_of(@sheet, agreement)}"
+}
+
+// Returns each group of the season's working days that have the same counts, if one of those days
+// is in the book. The days are in order, and the groups are in the order of their first days.
+pub fn Book.matching_days(self) -> List<List<Day>> {
+  claim every day: Day {
+    every other: Day {
+      if @may_pay_twice(day, other) {
+        any days in result { days.has(day) and days.has(other) }
+      }
+    }
+  }
+
+  var by_counts = Map<List<List<Cell>>, List<Day>>()
+  for day, counted in @season {
+    invariant every earlier in 0..day {
+      if @season[earlier] is some(sheet) and sheet.has_sheep() {
+        by_counts.get(sheet.rows) is some(days) and days.has(earlier)
+      }
+    }
+
+    if counted is some(sheet) and sheet.has_sheep() {
+      by_counts.get_or_insert(sheet.rows, []).push(day)
+    }
+  }
+
+  by_counts.values().filter(days => days.size > 1 and days.any(day => @first <= day <= @last))
 }
 
 pub fn Book.text(self, agreement: Agreement, start: Start) -> Text {

@@ -81,6 +81,29 @@ test "lines to keep are numbered through the whole log, whatever the span" {
   expect compile(lines, [1, 2, 5], Span { first: 3 }) fails BadKeep.different_sheets(1, 2)
 }
 
+test "days match in groups, by the sheets that count, if one of them is in the book" {
+  lines: List<Line> = [line_on(365, 7), line_on(2, 8), line_on(3, 8), line_on(1, 7), line_on(4, 7)]
+  expect compile(lines, []).matching_days() == [[1, 4, 365], [2, 3]]
+  expect compile(lines, [], Span { first: 4, last: 4 }).matching_days() == [[1, 4, 365]]
+  expect compile(lines + [line_on(3, 7)], [6]).matching_days() == [[1, 3, 4, 365]]
+}
+
+test "days match only in every count and absence, and not if they have no sheep" {
+  (one, two) = (Cell.sheared(1), Cell.sheared(2))
+  (first, second) = each<(List<Cell>, List<Cell>)>(
+    ([one, two], [two, one]),
+    ([one, :absent], [one, :sheared(0)]),
+    ([:absent, :absent], [:absent, :absent]),
+    ([:absent, :sheared(0)], [:absent, :sheared(0)]),
+  )
+
+  lines: List<Line> = [
+    :read(Sheet { rows: [first], day: 0 }),
+    :read(Sheet { rows: [second], day: 1 }),
+  ]
+  expect compile(lines, []).matching_days().is_empty()
+}
+
 fn printed(days: [Sheet?], first: Day = 0) -> Text {
   crew =
     agreement.parse("periods: 2\nchange: 1\nstart: 2028-02-28\nshearer: Z 0..9\nshearer: A 0..9")

@@ -18,6 +18,12 @@ pub fn date_of(start: Start, day: Day) -> Date {
   start.plus_days(day) else panic("the year is at most 3000")
 }
 
+pub fn dates_text(start: Start, days: [Day]) -> Text {
+  claim every day in days { result.contains(time.date_text(date_of(start, day))) }
+
+  days.map(day => "{date_of(start, day)}").join(", ")
+}
+
 // Returns none unless the text is a real date from the start to the last day.
 pub fn parse_day(start: Start, text: Str) -> Day? {
   claim every day: Day { (result == day) == says_day(text, start, day) }

@@ -236,6 +236,7 @@ fn make_book(agreed: Agreement, log_path: Path?, options: Book) {
 
   warn_if_weak(agreed)
   list_disputed(lines, compiled, agreed, start)
+  warn_of_matches(compiled, start)
   print(compiled.text(agreed, start))
 }
 
@@ -251,6 +252,21 @@ fn list_disputed(lines: [log.Line], compiled: book.Book, agreed: Agreement, star
     }
 
     io.print_error("tally: {ruling.text(agreed, start)}")
+  }
+}
+
+fn warn_of_matches(compiled: book.Book, start: Start) {
+  claim has_named_matches(compiled, start)
+
+  groups = compiled.matching_days()
+  for done, days in groups {
+    invariant every i in 0..done {
+      every day in groups[i] {
+        every other in groups[i] { has_said_same_counts(day, other, start) }
+      }
+    }
+
+    io.print_error("tally: warning: same counts on {calendar.dates_text(start, days)}")
   }
 }
 
@@ -271,12 +287,16 @@ spec fn has_said_set_aside(line_number: Int) -> Bool {
 spec fn has_named_matches(compiled: book.Book, start: Start) -> Bool {
   every day: Day {
     every other: Day {
-      not compiled.may_pay_twice(day, other) or any io.print_error(said) returned _ {
-        said.starts_with("tally: warning: same counts on ")
-          and said.contains(time.date_text(calendar.date_of(start, day)))
-          and said.contains(time.date_text(calendar.date_of(start, other)))
-      }
+      not compiled.may_pay_twice(day, other) or has_said_same_counts(day, other, start)
     }
+  }
+}
+
+spec fn has_said_same_counts(day: Day, other: Day, start: Start) -> Bool {
+  any io.print_error(said) returned _ {
+    said.starts_with("tally: warning: same counts on ")
+      and said.contains(time.date_text(calendar.date_of(start, day)))
+      and said.contains(time.date_text(calendar.date_of(start, other)))
   }
 }
 

@@ -23,6 +23,8 @@ pub fn Sheet.fits(self, agreement: Agreement) -> Bool {
 
 pub fn Sheet.cells(self) -> List<Cell> { @rows.flat_map(row => row) }
 
+pub fn Sheet.has_sheep(self) -> Bool { @rows.any(row => row.any(cell => cell.sheep() > 0)) }
+
 // Any earlier date will do for yesterday, since crews take days off. With no dates, any sheet will.
 pub fn Sheet.follows(self, yesterday: Sheet?) -> Bool {
   if yesterday is some(base) and base.day is some(earlier) and @day is some(day) {

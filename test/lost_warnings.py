@@ -27,3 +27,4 @@ def is_printed_anyway(command, text, warning):
 save("crew", "periods: 4\nchange: 5\nstart: 2027-01-04\n"
      "shearer: Aroha 35..70\nshearer: Bill 30..65\nshearer: Tui 5..30\n")
 is_printed_anyway("book crew --keep 2", "LxcvQx27yaU4\n7CSKBodHVLa5\n", "set aside")
+is_printed_anyway("book crew", "OsRDoL9BoDj4\nV0UDoL9BoDj4\n", "same counts")

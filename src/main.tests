@@ -712,3 +712,32 @@ test "a book warns if one of its days has another date's counts" with scenarios 
     }
   })
 }
+
+const blank_advice = "to take out a line that can't be read, make it blank rather than delete it, "
+  + "so that --keep still means the same lines"
+
+fn dispute_on(date: Str, figures: Str) -> Text {
+  "the sheets for {date} are in dispute. Choose one with --keep. This one has {figures}"
+}
+
+test "an error says to blank a line, so that --keep stays on its sheet" with scenarios {
+  with_tool(() => {
+    texts = demo_log + "59WhCQ6\nLxcvQx27yaU4\n7CSKBodHVLa5\n"
+    orphan = "the message has changes from a sheet for 2027-01-12, which the log doesn't have"
+    expect book_of(texts, "--keep 9") == unsettled(["line 8: {orphan}", blank_advice])
+    expect book_of(texts + "59WhCQ6\n", "--keep 9")
+      == unsettled(["line 8: {orphan}", "line 11: {orphan}", blank_advice])
+
+    blanked = book_of(texts.replace("59WhCQ6", ""), "--keep 9")
+    expect blanked.stdout.contains("2027-01-11: Aroha 220, Bill -, Tui 70 = 290\n")
+  })
+}
+
+test "the error for a dispute gives each line's figures" with scenarios {
+  with_tool(() => {
+    expect book_of(demo_log + "LxcvQx27yaU4\n7CSKBodHVLa5\n", "") == unsettled([
+      "line 8: {dispute_on("2027-01-11", "Aroha 220, Bill -, Tui 70 = 290")}",
+      "line 9: {dispute_on("2027-01-11", "Aroha 230, Bill -, Tui 70 = 300")}",
+    ])
+  })
+}

@@ -10,6 +10,7 @@ from format import (ABSENT, VISIBLE_ASCII, WEAK_SIZES, date_of, draw_crew, draw_
 
 Sheet = collections.namedtuple("Sheet", "day rows")
 Line = collections.namedtuple("Line", "text sheet base")  # a blank or damaged one has no sheet
+ADVICE = "blank rather than delete"
 
 
 def sent(crew, sheet, base=None):
@@ -70,7 +71,8 @@ def same_counts(crew, season, days):
 def model(crew, log, keep, first=None, last=None):
     """Returns the exit code, the output, and what's said on standard error.
 
-    With a book that's each line, and with a refusal it's the dates for each line that's named.
+    With a book that's each line. With a refusal it's the dates and figures for each line that's
+    named, and under ADVICE how often it says to blank a line rather than delete it.
     """
     asked = range(first or 0, (365 if last is None else last) + 1)
     if not asked or asked[0] < 0 or asked[-1] > 365:
@@ -86,9 +88,11 @@ def model(crew, log, keep, first=None, last=None):
     for number, line in texts.items():
         if number not in read:
             named[number] = [str(date_of(crew, line.base.day))] if line.base else []
+            named[ADVICE] = 1
         elif all(sheet.day != line.sheet.day for sheet in kept):
             if any(sheet.day == line.sheet.day and sheet != line.sheet for sheet in read.values()):
-                named[number] = [str(date_of(crew, line.sheet.day))]
+                named[number] = [str(date_of(crew, line.sheet.day)),
+                                 figures_of(crew, line.sheet.rows)]
     season = dict([*read.values(), *kept])
     counted = {day: rows for day, rows in season.items() if day in asked}
     if named or not counted:
@@ -112,8 +116,10 @@ def book(crew, log, keep, first=None, last=None):
         return 0, run.stdout.decode(), said
 
     assert not re.search("warning|kept|set aside", errors)
-    named = {int(number): re.findall(r"\d{4}-\d\d-\d\d", reason)
+    named = {int(number): re.findall(r"\d{4}-\d\d-\d\d|(?<=This one has ).*", reason)
              for number, reason in re.findall(r"line (\d+): (.*)", errors)}
+    if ADVICE in errors:
+        named[ADVICE] = errors.count(ADVICE)
     return run.returncode, run.stdout.decode(), named
 
 

@@ -66,7 +66,8 @@
 - Limits stop at 999 because the coder keeps a table entry for each possible total. Counts don't.
 - A line of the log ends at a line feed. It's blank if it has only white space and invisible characters.
 - `--keep` may name a line that isn't disputed, or several lines with the same sheet. It doesn't excuse
-  a line that can't be read, which still exits with 1.
+  a line that can't be read, which still exits with 1. To take out such a line, make it blank rather than
+  delete it, so that `--keep` still means the same lines. The error says so once, after naming the lines.
 - A mistake in `--keep` exits with 2, and is reported in place of the log's own problems.
 - If two sheets pass the check in a message of changes, `--keep` doesn't choose between them. The wrong
   one has to be taken out of the log.

@@ -59,8 +59,11 @@ A sum is `-` if it covers only absences.
 Different sheets for one date, such as a correction, are a dispute. `--keep N` settles it for the sheet
 on line N, counting blank lines, and may be repeated. Leave the other sheet in the log, since later
 changes may be from it. If a line can't be read, a dispute is unsettled or there's no message, `book`
-prints no counts, names every such line and exits with 1. Keeping a line that's blank or isn't there,
-or two different sheets for one date, exits with 2.
+prints no book, names every such line and exits with 1. The error gives each disputed line's figures.
+Keeping a line that's blank or isn't there, or two different sheets for one date, exits with 2.
+
+**To take out a line that can't be read, make it blank rather than delete it.** Deleting it renumbers the
+lines below, so the same `--keep` could choose another sheet.
 
 **Read standard error before you pay.** An old `--keep` still holds when a later correction arrives. So
 with a book, it lists every line that has a sheet for a disputed date, in the log's order, including

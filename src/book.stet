@@ -37,13 +37,16 @@ pub fn BadKeep.reason(self) -> Text {
 // Every line that stands in the way of a book, in the log's order.
 pub data Unsettled { doubts: List<Doubt> }
 pub data Doubt { line_number: Int, cause: Cause }
-pub type Cause = unread(Problem) | disputed(Day)
+pub type Cause = unread(Problem) | disputed(Day, Sheet)
 
 pub fn Doubt.reason(self, agreement: Agreement, start: Start) -> Text {
+  require if @cause is :disputed(_, sheet) { sheet.fits(agreement) }
+
   why = match @cause {
     :unread(problem) => problem.reason(agreement)
-    :disputed(day) => {
-      "the sheets for {calendar.date_of(start, day)} are in dispute. Choose one with --keep"
+    :disputed(day, sheet) => {
+      "the sheets for {calendar.date_of(start, day)} are in dispute. Choose one with --keep. "
+        + "This one has {tallies_of(sheet, agreement)}"
     }
   }
 
@@ -70,6 +73,13 @@ pub fn compile(lines: [Line], keep: [Int], span: Span = whole_season) -> Book {
     every number: Int {
       (any doubt in refusal.doubts { doubt.line_number == number })
         == (1 <= number <= lines.size and is_in_doubt(lines[number - 1], lines, keep))
+    }
+  }
+
+  // It shows each disputed line's own sheet.
+  claim if fails Unsettled(refusal) {
+    every doubt in refusal.doubts {
+      if doubt.cause is :disputed(_, sheet) { lines.get(doubt.line_number - 1) == :read(sheet) }
     }
   }
 
@@ -163,7 +173,7 @@ fn cause_for(line: Line, unsettled: [Bool]) -> Cause? {
 
   match line {
     :unread(problem) => :unread(problem)
-    :read(sheet) if sheet.day is some(day) and unsettled[day] => :disputed(day)
+    :read(sheet) if sheet.day is some(day) and unsettled[day] => :disputed(day, sheet)
     :read(_) | :blank => none
   }
 }

@@ -4,7 +4,9 @@ fn sheet_on(day: Day, count: Count) -> Sheet { Sheet { rows: [[:sheared(count)]]
 
 fn line_on(day: Day, count: Count) -> Line { :read(sheet_on(day, count)) }
 
-fn disputed(line_number: Int, day: Day) -> Doubt { Doubt { line_number, cause: :disputed(day) } }
+fn disputed(line_number: Int, day: Day, count: Count) -> Doubt {
+  Doubt { line_number, cause: :disputed(day, sheet_on(day, count)) }
+}
 
 const garbled = Problem.refused(:damaged)
 
@@ -30,7 +32,7 @@ test "every line that can't be read or is disputed is named" {
 
   unread = Doubt { line_number: 2, cause: :unread(garbled) }
   expect compile(lines, each<List<Int>>([], [2], [3])) fails Unsettled {
-    doubts: [disputed(1, 1), unread, disputed(5, 1), disputed(6, 1)],
+    doubts: [disputed(1, 1, 7), unread, disputed(5, 1, 8), disputed(6, 1, 7)],
   }
 
   expect compile(lines, [5]) fails Unsettled { doubts: [unread] }
@@ -40,7 +42,7 @@ test "keeping a line settles its date, and no other" {
   lines: List<Line> = [line_on(0, 7), line_on(0, 8), line_on(1, 7), line_on(1, 8), line_on(0, 8)]
   expect compile(lines, [1, 4]).days() == [sheet_on(0, 7), sheet_on(1, 8)]
   expect compile(lines, [3, 5, 2, 2]).days() == [sheet_on(0, 8), sheet_on(1, 7)]
-  expect compile(lines, [2]) fails Unsettled { doubts: [disputed(3, 1), disputed(4, 1)] }
+  expect compile(lines, [2]) fails Unsettled { doubts: [disputed(3, 1, 7), disputed(4, 1, 8)] }
 }
 
 test "a blank line, one that isn't there or two sheets for a date can't be kept" {
@@ -71,7 +73,11 @@ test "a doubt stops the book for any span" {
   span = each(Span { last: 0 }, Span { first: 3 }, Span { first: 9 })
   lines: List<Line> = [line_on(0, 7), line_on(0, 8), line_on(3, 7), :unread(garbled)]
   expect compile(lines, [], span) fails Unsettled {
-    doubts: [disputed(1, 0), disputed(2, 0), Doubt { line_number: 4, cause: :unread(garbled) }],
+    doubts: [
+      disputed(1, 0, 7),
+      disputed(2, 0, 8),
+      Doubt { line_number: 4, cause: :unread(garbled) },
+    ],
   }
 }
 

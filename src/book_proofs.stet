@@ -139,7 +139,8 @@ spec fn are_doubts_before(doubts: [Doubt], end: Int, lines: [Line], unsettled: [
   require 0 <= end <= lines.size, unsettled.size == calendar.last_day + 1
 
   (every doubt in doubts {
-    1 <= doubt.line_number <= end and cause_for(lines[doubt.line_number - 1], unsettled) is not none
+    1 <= doubt.line_number <= end
+      and cause_for(lines[doubt.line_number - 1], unsettled) == doubt.cause
   })
     and every at in 0..end {
       cause_for(lines[at], unsettled) is none or any doubt in doubts { doubt.line_number == at + 1 }

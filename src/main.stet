@@ -186,7 +186,7 @@ fn decode(agreed: Agreement, given: Text?, options: Decode) {
 fn make_book(agreed: Agreement, log_path: Path?, options: Book) {
   claim before print(_) { has_warned_if_weak() }
 
-  // All that it prints is a book that was compiled, so a refusal prints no counts.
+  // All that it prints is a book that was compiled, so a refusal prints no book.
   claim if succeeds { print.calls.size == 1 }
   claim before print(printed) {
     agreed.start is some(start) and any book.compile(_, keep, used) returned compiled {
@@ -225,6 +225,13 @@ fn make_book(agreed: Agreement, log_path: Path?, options: Book) {
       }
       Unsettled(unsettled) => {
         for doubt in unsettled.doubts { io.print_error("tally: {doubt.reason(agreed, start)}") }
+        if unsettled.doubts.any(doubt => doubt.cause is :unread(_)) {
+          io.print_error(
+            "tally: to take out a line that can't be read, make it blank rather than delete it, "
+              + "so that --keep still means the same lines"
+          )
+        }
+
         if is_narrowed and book.latest_in(span, lines) is none {
           io.print_error("tally: the log has no message for those dates that can be read")
         }

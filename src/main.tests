@@ -404,9 +404,11 @@ test "the book has each date once, whatever the texts went through" with scenari
 test "a correction is a dispute until a line is kept" with scenarios {
   with_tool(() => {
     write_file("crew", three_shearers)
-    dispute = "the sheets for 2027-01-05 are in dispute. Choose one with --keep"
-    expect run_command("book crew", input: corrected_log)
-      == unsettled(["line 1: {dispute}", "line 4: {dispute}"])
+    expect run_command("book crew", input: corrected_log) == unsettled([
+      "line 1: {dispute_on("2027-01-05", "Aroha 221, Bill -, Tui 71 = 292")}",
+      "line 4: {dispute_on("2027-01-05", "Aroha 231, Bill -, Tui 71 = 302")}",
+    ])
+
     expect run_command("book crew --keep 4", input: corrected_log) == CommandResult {
       stdout: """
         2027-01-04: missing
@@ -451,6 +453,7 @@ test "there's no book without a start, a message or every line" with scenarios {
       "line 2: the message has a character that isn't in the agreed alphabet",
       "line 5: the message is damaged, or was written under a different agreement",
       "line 6: the message has changes from a sheet for 2027-01-05, which the log doesn't have",
+      blank_advice,
     ])
   })
 }
@@ -467,8 +470,10 @@ test "a book in a weak alphabet comes with one warning, and # starts no comment"
       stderr: warning_for(2),
     }
 
-    expect run_command("book crew", input: "{text}\n?")
-      == unsettled(["line 2: the message has a character that isn't in the agreed alphabet"])
+    expect run_command("book crew", input: "{text}\n?") == unsettled([
+      "line 2: the message has a character that isn't in the agreed alphabet",
+      blank_advice,
+    ])
   })
 }
 
@@ -591,23 +596,29 @@ test "there's no book for dates that have no message" with scenarios {
 
 test "a dispute or an unread line stops the book for other dates too" with scenarios {
   with_tool(() => {
-    dispute = "the sheets for 2027-01-12 are in dispute. Choose one with --keep"
     corrected = fortnight_log + correction_for_12th
-    expect book_of(corrected, "--from 2027-01-18")
-      == unsettled(["line 3: {dispute}", "line 9: {dispute}"])
+    expect book_of(corrected, "--from 2027-01-18") == unsettled([
+      "line 3: {dispute_on("2027-01-12", "Aroha 223, Bill -, Tui 0 = 223")}",
+      "line 9: {dispute_on("2027-01-12", "Aroha 233, Bill -, Tui 0 = 233")}",
+    ])
+
     expect book_of(corrected, "--from 2027-01-18 --keep 9")
       == CommandResult { ..book_of(fortnight_log, "--from 2027-01-18"), stderr: rulings_for_12th }
 
     orphan = "the message has changes from a sheet for 2027-01-05, which the log doesn't have"
     expect book_of(fortnight_log + "8N1j5tdpud32vj4", "--from 2027-01-11")
-      == unsettled(["line 9: {orphan}"])
+      == unsettled(["line 9: {orphan}", blank_advice])
 
     // Passing over this typo would show the 14th as missing, and nobody would be paid for it.
     mistyped = fortnight_log.replace("OEQLL", "OEQLl")
     damaged = "line 6: the message is damaged, or was written under a different agreement"
-    expect book_of(mistyped, "--from 2027-01-11 --to 2027-01-17") == unsettled([damaged])
-    expect book_of(mistyped, "--from 2027-01-14 --to 2027-01-17")
-      == unsettled([damaged, "the log has no message for those dates that can be read"])
+    expect book_of(mistyped, "--from 2027-01-11 --to 2027-01-17")
+      == unsettled([damaged, blank_advice])
+    expect book_of(mistyped, "--from 2027-01-14 --to 2027-01-17") == unsettled([
+      damaged,
+      blank_advice,
+      "the log has no message for those dates that can be read",
+    ])
   })
 }
 

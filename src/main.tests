@@ -752,3 +752,19 @@ test "the error for a dispute gives each line's figures" with scenarios {
     ])
   })
 }
+
+test "changes with two possible yesterdays have to be sent again" with scenarios {
+  with_tool(() => {
+    // Line 3 corrects line 1, and has the same check. Line 2 has changes from line 1.
+    texts = "SJM3qexvdfc4\nN2rvGB691\nyVaxSaNEu2r4\n"
+    expect book_of(texts, "--keep 3") == unsettled([
+      "line 2: the message for 2027-01-05 has changes from a sheet for 2027-01-04, and the log "
+        + "has more than one that it could be. Have it sent again without --arrived, "
+        + "blank this line, and leave both earlier sheets in",
+      blank_advice,
+    ])
+
+    as_advised = book_of(texts.replace("N2rvGB691", "") + "db81CeOTm9k4\n", "--keep 3")
+    expect as_advised.stdout.contains("2027-01-05: Aroha 221, Bill -, Tui 71 = 292\n")
+  })
+}

@@ -11,6 +11,7 @@ from format import (ABSENT, VISIBLE_ASCII, WEAK_SIZES, date_of, draw_crew, draw_
 Sheet = collections.namedtuple("Sheet", "day rows")
 Line = collections.namedtuple("Line", "text sheet base")  # a blank or damaged one has no sheet
 ADVICE = "blank rather than delete"
+RESEND = "sent again without --arrived, blank this line, and leave both earlier sheets in"
 
 
 def sent(crew, sheet, base=None):
@@ -18,13 +19,17 @@ def sent(crew, sheet, base=None):
     return Line(message(crew, sheet.rows, rows, sheet.day, day), sheet, base)
 
 
+def possible_yesterdays(line, log):
+    return [other.sheet for other in log
+            if other.sheet and other.sheet.day == line.base.day
+            and sheet_check(other.sheet.rows) == sheet_check(line.base.rows)
+            and is_read(other, log)]
+
+
 def is_read(line, log):
     if line.base is None:
         return line.sheet is not None
-    passing = [other.sheet for other in log
-               if other.sheet and other.sheet.day == line.base.day
-               and sheet_check(other.sheet.rows) == sheet_check(line.base.rows)
-               and is_read(other, log)]
+    passing = possible_yesterdays(line, log)
     return passing != [] and all(sheet == line.base for sheet in passing)
 
 
@@ -88,6 +93,8 @@ def model(crew, log, keep, first=None, last=None):
     for number, line in texts.items():
         if number not in read:
             named[number] = [str(date_of(crew, line.base.day))] if line.base else []
+            if line.base and possible_yesterdays(line, log):
+                named[number] = [str(date_of(crew, line.sheet.day)), *named[number], RESEND]
             named[ADVICE] = 1
         elif all(sheet.day != line.sheet.day for sheet in kept):
             if any(sheet.day == line.sheet.day and sheet != line.sheet for sheet in read.values()):
@@ -116,7 +123,7 @@ def book(crew, log, keep, first=None, last=None):
         return 0, run.stdout.decode(), said
 
     assert not re.search("warning|kept|set aside", errors)
-    named = {int(number): re.findall(r"\d{4}-\d\d-\d\d|(?<=This one has ).*", reason)
+    named = {int(number): re.findall(r"\d{4}-\d\d-\d\d|(?<=This one has ).*|" + RESEND, reason)
              for number, reason in re.findall(r"line (\d+): (.*)", errors)}
     if ADVICE in errors:
         named[ADVICE] = errors.count(ADVICE)
@@ -187,6 +194,33 @@ def compare(crew, span=()):
     return answer[0]
 
 
+def advice_gives_the_right_book(crew):
+    """A correction has its original's check, and later days are changes from either of them."""
+    save_agreement(crew)
+    first = Sheet(rng.randrange(300), draw_sheet(crew))
+    twins = [with_first_cell(first, cell) for cell in [ABSENT, 8190]]
+    log, later = [sent(crew, twin) for twin in twins], []
+    for day in sorted(rng.sample(range(first.day + 1, 366), rng.randint(1, 4))):
+        base = rng.choice(twins + later)
+        later.append(Sheet(day, draw_next_day(crew, base.rows)))
+        log.append(sent(crew, later[-1], base))
+    rng.shuffle(log)
+    kept = rng.choice(twins)
+    keep = [log.index(sent(crew, kept)) + 1]
+
+    # The office knows only what the error says, so it asks the crew for the date that's named.
+    by_date = {str(date_of(crew, sheet.day)): sheet for sheet in later}
+    code, _, named = book(crew, log, keep)
+    assert code == 1
+    for number in range(1, len(log) + 1):
+        if RESEND in named.get(number, []):
+            log[number - 1] = Line("", None, None)
+            log.append(sent(crew, by_date[named[number][0]]))
+
+    meant = book_text(crew, dict([kept, *later]), range(later[-1].day + 1))
+    assert book(crew, log, keep)[:2] == (0, meant), (crew, log, keep)
+
+
 def split_book(crew, text):
     """Returns the dates' lines, and the figures below them, with 0 for a dash."""
     lines = text.splitlines()
@@ -235,4 +269,7 @@ codes = collections.Counter(compare({**draw_crew(), "start": draw_start()}, draw
                             for _ in range(400))
 print(f"the exit codes of 400 logs with --from or --to were {dict(codes)}")
 assert all(codes[code] >= 20 for code in [0, 1, 2])
+
+for _ in range(50):
+    advice_gives_the_right_book({**draw_crew(), "start": draw_start()})
 whole_year()

@@ -69,8 +69,9 @@
   a line that can't be read, which still exits with 1. To take out such a line, make it blank rather than
   delete it, so that `--keep` still means the same lines. The error says so once, after naming the lines.
 - A mistake in `--keep` exits with 2, and is reported in place of the log's own problems.
-- If two sheets pass the check in a message of changes, `--keep` doesn't choose between them. The wrong
-  one has to be taken out of the log.
+- If two sheets pass the check in a message of changes, `--keep` doesn't choose between them. Have
+  that message sent again without `--arrived`, blank its line, and leave both earlier sheets in. Taking
+  one out would have the changes read against the other, which may not be the sheet that they're from.
 - An unsettled dispute names every line that has a sheet for that date, including repeats.
 - `--keep` follows the same rules whether or not its line is for one of the book's dates.
 - A mistake in `--from` or `--to` is reported after one in the agreement, and before the log is opened.

@@ -65,6 +65,10 @@ Keeping a line that's blank or isn't there, or two different sheets for one date
 **To take out a line that can't be read, make it blank rather than delete it.** Deleting it renumbers the
 lines below, so the same `--keep` could choose another sheet.
 
+Rarely, a correction has the same check as its original, and changes could then be from either. The error
+names that message's date. Have it sent again without `--arrived`, blank its line, and leave both earlier
+sheets in.
+
 **Read standard error before you pay.** An old `--keep` still holds when a later correction arrives. So
 with a book, it lists every line that has a sheet for a disputed date, in the log's order, including
 repeats and dates outside the book. A line is `kept` if its sheet is the one that counts.

@@ -14,7 +14,10 @@ pub spec fn Line.fits(self, agreement: Agreement) -> Bool {
   if self is :read(sheet) { sheet.fits(agreement) } else { true }
 }
 
-pub type Problem = refused(Refusal) | no_yesterday(Day?) | several_yesterdays(Day?)
+pub type Problem =
+  | refused(Refusal)
+  | no_yesterday(Day?)
+  | several_yesterdays(today: Day?, yesterday: Day?)
 
 pub fn Problem.reason(self, agreement: Agreement) -> Text {
   match self {
@@ -23,9 +26,13 @@ pub fn Problem.reason(self, agreement: Agreement) -> Text {
       "the message has changes from a sheet for {message.name_of_yesterday(day, agreement)}, "
         + "which the log doesn't have"
     }
-    :several_yesterdays(day) => {
-      "the message has changes from a sheet for {message.name_of_yesterday(day, agreement)}, "
-        + "and the log has more than one that it could be"
+    // Taking out either sheet would have the changes read against the other, rightly or not.
+    :several_yesterdays(today, yesterday) => {
+      own_date = if agreement.date_of(today) is some(date) { " for {date}" } else { "" }
+      "the message{own_date} has changes from a sheet for "
+        + "{message.name_of_yesterday(yesterday, agreement)}, "
+        + "and the log has more than one that it could be. "
+        + "Have it sent again without --arrived, blank this line, and leave both earlier sheets in"
     }
   }
 }
@@ -114,7 +121,7 @@ fn read_line(text: Str, agreement: Agreement, bases: Bases) -> Line {
   header = message.header_of(text, agreement) catch e { return :unread(:refused(e)) }
   wanted = header.base else return decode(text, agreement, none)
   candidates = bases.get(wanted) else return :unread(:no_yesterday(wanted.day))
-  [base] = candidates else return :unread(:several_yesterdays(wanted.day))
+  [base] = candidates else return :unread(:several_yesterdays(header.day, wanted.day))
   decode(text, agreement, base)
 }
 

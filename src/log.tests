@@ -61,5 +61,5 @@ test "changes are refused if two sheets pass their check, wherever the second is
   var texts: List<Text> = [sent(absent), sent(alike)]
   at = each(0..=2)
   texts.insert(at, sent(sheared(5, 51), absent))
-  expect read(texts, crew())[at] == :unread(:several_yesterdays(4))
+  expect read(texts, crew())[at] == :unread(:several_yesterdays(5, 4))
 }

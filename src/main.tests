@@ -768,3 +768,35 @@ test "changes with two possible yesterdays have to be sent again" with scenarios
     expect as_advised.stdout.contains("2027-01-05: Aroha 221, Bill -, Tui 71 = 292\n")
   })
 }
+
+fn cut_short_warning(line: Str) -> Text {
+  "tally: warning: the sheet may be cut short, since there's no line feed after \"{line}\"\n"
+}
+
+test "a sheet that ends in a digit of a count is sent with a warning" with scenarios {
+  with_tool(() => {
+    write_file("crew", three_shearers)
+    cut = "date: 2027-01-04\nAroha: 58 55 56 52\nBill: - - - -\nTui: 17 19 18 1"
+    write_file("cut", cut)
+    sent = CommandResult { stdout: "GZrHK3WrI4J90\n" }
+    warned = CommandResult { ..sent, stderr: cut_short_warning("Tui: 17 19 18 1") }
+    expect run_command("encode crew cut") == warned
+    expect run_command("encode crew -", input: cut) == warned
+
+    for ending in ["\n", "\r", " ", " = 55", "\n# Tui: 16", "\n # shed 2"] {
+      expect run_command("encode crew -", input: cut + ending) == sent
+    }
+
+    (date, counts) = cut.cut('\n')
+    expect run_command("encode crew -", input: "{counts else ""}\n{date}") == sent
+
+    // Only the sheet that's being sent is warned of, and only if there's a message.
+    write_file("next", cut.replace("01-04", "01-05") + "\n")
+    changes = run_command("encode crew next --yesterday cut --arrived")
+    expect changes.exit_code == 0 and changes.stderr == ""
+
+    write_file("crew", three_shearers + "length: 12\n")
+    expect run_command("encode crew cut")
+      == stopped(1, "the message needs 13 characters, but the agreed length is 12")
+  })
+}

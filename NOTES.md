@@ -58,6 +58,7 @@
   the warnings of the same counts, by their earliest dates.
 - Without a `start`, a message carries no date, and `date` is a name like any other.
 - The program saves nothing, and never looks at the clock. The book is made afresh from the log.
+- Only the sheet that's being sent is warned of as cut short, and not a `--yesterday` sheet.
 - A count or a total may have leading zeros.
 - `decode` stops at a `--yesterday` sheet that's missing or doesn't fit the agreement, even if the
   message doesn't need it. That includes a date that's missing or out of range.

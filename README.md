@@ -115,6 +115,9 @@ for another date.**
 means present but sheared none. A total after `=` is optional, and is checked. In both files, a line
 that starts with `#` is a comment.
 
+End a sheet with a line feed. If its very last character is a digit of a count, `encode` still prints the
+message, but warns that the sheet may be cut short, and quotes its last line.
+
 **The agreement** is settled beforehand, and both ends keep a copy ([a sample](demo/agreement.txt)).
 
 | Line | Meaning |
@@ -210,6 +213,8 @@ proved to pass.
 - The rest of `book`: reading each text, finding its yesterday in the log, and the printed lines and totals.
   [book.py](test/book.py) compares it with a separate model, on 800 logs and a whole year. Half of those
   logs have `--from` or `--to`. It also adds up six weeks' books, and compares them with the one for all six.
+- The warning of a sheet that's cut short. [cut_short.py](test/cut_short.py) tries about 2,000 cuts.
+- That the output is still printed if a warning can't be ([lost_warnings.py](test/lost_warnings.py)).
 - That a command gives an answer whenever its input is good. The proofs say what each step accepts and
   what a command may print, but don't rule out its stopping with an error for some other reason.
 - That `encode` refuses just those dates for yesterday that aren't earlier, and the wording of errors,

@@ -80,20 +80,23 @@ fn read_agreement(path: Path) -> Agreement {
   agreement.parse(read_text(path)) catch Mistake(mistake) { fail bad_file(path, mistake.message) }
 }
 
-fn read_sheet(path: Path?, agreed: Agreement) -> Sheet {
-  claim if succeeds { result.fits(agreed) }
+data SheetFile { text: Text, sheet: Sheet }
+
+fn read_sheet(path: Path?, agreed: Agreement) -> SheetFile {
+  claim if succeeds { result.sheet.fits(agreed) }
   claim if succeeds {
     any read_text(from) returned text {
-      from == path and result.is_written_in(entries.lines_in(text), agreed)
+      from == path and result.sheet.is_written_in(entries.lines_in(text), agreed)
     }
   }
 
   text = read_text(path)
-  sheet.parse(text, agreed) catch Mistake(mistake) { fail bad_file(path, mistake.message) }
+  parsed = sheet.parse(text, agreed) catch Mistake(mistake) { fail bad_file(path, mistake.message) }
+  SheetFile { text, sheet: parsed }
 }
 
 fn read_yesterday(file: cli.File?, agreed: Agreement) -> Sheet? {
-  read_sheet((try file).path(), agreed)
+  read_sheet((try file).path(), agreed).sheet
 }
 
 // A byte that isn't UTF-8 is damage. It becomes U+FFFD, which no alphabet has.
@@ -131,7 +134,7 @@ fn encode(agreed: Agreement, sheet_path: Path?, options: Encode) {
   claim before print(line) {
     any read_sheet(from, _) returned today {
       from == sheet_path and any message.encode(sent, used, _) returned text {
-        sent == today and used == agreed and line == text + "\n"
+        sent == today.sheet and used == agreed and line == text + "\n"
       }
     }
   }
@@ -148,15 +151,21 @@ fn encode(agreed: Agreement, sheet_path: Path?, options: Encode) {
 
   yesterday = if options.arrived { read_yesterday(options.yesterday, agreed) } else { none }
   today = read_sheet(sheet_path, agreed)
-  if not today.follows(yesterday) {
+  if not today.sheet.follows(yesterday) {
     reason = "yesterday's sheet has to have an earlier date than today's"
     fail Stop { exit_code: exit_bad_input, reason }
   }
 
-  text = message.encode(today, agreed, yesterday) catch TooLong(long) {
+  text = message.encode(today.sheet, agreed, yesterday) catch TooLong(long) {
     reason =
       "the message needs {long.length} characters, but the agreed length is {agreed.max_length}"
     fail Stop { exit_code: exit_refused, reason }
+  }
+
+  if sheet.unfinished_line(today.text, agreed) is some(line) {
+    io.print_error(
+      "tally: warning: the sheet may be cut short, since there's no line feed after \"{line}\""
+    )
   }
 
   print(concat([text, "\n"]))

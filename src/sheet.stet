@@ -87,6 +87,18 @@ pub fn parse(text: Str, agreement: Agreement) -> Sheet {
   Sheet { rows, day }
 }
 
+// Returns the last line of a sheet's text, if its very last character is a digit of a count.
+// Nothing then shows that the count is whole.
+pub fn unfinished_line(text: Str, agreement: Agreement) -> Str? {
+  if not (try text.bytes.last()).is_digit() { return none }
+  line = try text.lines().last()
+
+  // A comment has no entry, and nor has a line that isn't a sheet's.
+  [entry] = (entries.parse(line) catch Mistake(_) { return none }) else return none
+  is_date = agreement.start is not none and entry.label == calendar.label
+  if is_date or entry.value.has('=') { none } else { line }
+}
+
 fn parse_day(written: [Entry], start: Start) -> Day {
   claim if succeeds {
     any at in 0..written.size { is_only_date(written, at, start, result) }

@@ -85,3 +85,10 @@ test "with no start, date is a name like any other" {
   undated = agreements.parse("periods: 2\nchange: 5\nshearer: date 0..9")
   expect parse("date: 1 2", undated).text(undated) == "date: 1 2 = 3\n# total: 1 2 = 3\n"
 }
+
+test "a line is unfinished if it ends in a count, whatever the shearer is called" {
+  line = each("Bill: 1 2", " a=b: - 2", "x#: 1 2", "date: 1 2")
+  expect unfinished_line(each("", "\u{feff}", "A: 1 2 = 3\r\n") + line, crew()) == line
+  expect unfinished_line("date: 2027-01-05", dated_crew()) is none
+  expect unfinished_line(each("", "Bill: 1 -", "\u{feff}# Bill: 1 2"), crew()) is none
+}

@@ -28,3 +28,5 @@ save("crew", "periods: 4\nchange: 5\nstart: 2027-01-04\n"
      "shearer: Aroha 35..70\nshearer: Bill 30..65\nshearer: Tui 5..30\n")
 is_printed_anyway("book crew --keep 2", "LxcvQx27yaU4\n7CSKBodHVLa5\n", "set aside")
 is_printed_anyway("book crew", "OsRDoL9BoDj4\nV0UDoL9BoDj4\n", "same counts")
+is_printed_anyway("encode crew -", "date: 2027-01-04\nAroha: 58 55 56 52\nBill: - - - -\n"
+                  "Tui: 17 19 18 1", "cut short")

@@ -181,16 +181,10 @@ fn cause_for(line: Line, unsettled: [Bool]) -> Cause? {
 // Says of each day whether the log has any sheet for it but the season's.
 fn disputed_days(lines: [Line], season: Season) -> List<Bool> {
   claim result.size == season.size
-  claim every day, is_disputed in result {
-    is_disputed == any line in lines { is_other_sheet(line, day, season) }
-  }
+  claim every day, is_disputed in result { is_disputed == has_other_sheet(lines, day, season) }
 
   var disputed = List.filled(season.size, false)
-  for at, line in lines {
-    invariant every day, is_disputed in disputed {
-      is_disputed == any i in 0..at { is_other_sheet(lines[i], day, season) }
-    }
-
+  for line in lines {
     if line is :read(sheet) and sheet.day is some(day) and season[day] != sheet {
       disputed[day] = true
     }
@@ -213,13 +207,11 @@ pub data Ruling { line_number: Int, day: Day, sheet: read Sheet, is_kept: Bool }
 pub fn Book.rulings(self, lines: [Line]) -> List<Ruling> {
   from lines
 
-  claim are_rulings_before(result, lines.size, lines, @season)
+  claim are_rulings_on(result, lines, @season)
 
   disputed = disputed_days(lines, @season)
   var rulings = List<Ruling>()
   for at, line in lines {
-    invariant are_rulings_before(rulings, at, lines, @season)
-
     if line is :read(sheet) and sheet.day is some(day) and disputed[day] {
       rulings.push(Ruling { line_number: at + 1, day, sheet, is_kept: @season[day] == sheet })
     }

@@ -94,8 +94,10 @@ pub spec fn Book.may_pay_twice(self, day: Day, other: Day) -> Bool {
     }
 }
 
-spec fn is_other_sheet(line: Line, day: Int, season: [Sheet?]) -> Bool {
-  line is :read(sheet) and sheet.day == day and 0 <= day < season.size and season[day] != sheet
+spec fn has_other_sheet(lines: [Line], day: Day, season: Season) -> Bool {
+  any line in lines {
+    line is :read(sheet) and sheet.day == day and season[day] != sheet
+  }
 }
 
 spec fn is_wanted(sheet: Sheet, span: Span) -> Bool {
@@ -147,22 +149,18 @@ spec fn are_doubts_before(doubts: [Doubt], end: Int, lines: [Line], unsettled: [
     }
 }
 
-// There's a ruling for each line before `end` that has a sheet for a disputed date, and no other.
-spec fn are_rulings_before(rulings: [Ruling], end: Int, lines: [Line], season: Season) -> Bool {
-  require 0 <= end <= lines.size
-
+// There's a ruling on each line that has a sheet for a disputed date, and on no other.
+spec fn are_rulings_on(rulings: [Ruling], lines: [Line], season: Season) -> Bool {
   (every ruling in rulings {
-    1 <= ruling.line_number <= end
+    1 <= ruling.line_number <= lines.size
       and lines[ruling.line_number - 1] is :read(sheet)
       and sheet == ruling.sheet
       and sheet.day == ruling.day
       and ruling.is_kept == (season[ruling.day] == sheet)
-      and any line in lines { is_other_sheet(line, ruling.day, season) }
+      and has_other_sheet(lines, ruling.day, season)
   })
-    and every at in 0..end {
-      if lines[at] is :read(sheet)
-          and sheet.day is some(day)
-          and (any line in lines { is_other_sheet(line, day, season) }) {
+    and every at, line in lines {
+      if line is :read(sheet) and sheet.day is some(day) and has_other_sheet(lines, day, season) {
         any ruling in rulings { ruling.line_number == at + 1 }
       } else {
         true

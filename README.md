@@ -63,15 +63,16 @@ prints no book, names every such line and exits with 1. The error gives each dis
 Keeping a line that's blank or isn't there, or two different sheets for one date, exits with 2.
 
 **To take out a line that can't be read, make it blank rather than delete it.** Deleting it renumbers the
-lines below, so the same `--keep` could choose another sheet.
+lines below, so the same `--keep` could choose another sheet. A blanked text isn't counted, so have it sent
+again.
 
 Rarely, a correction has the same check as its original, and changes could then be from either. The error
 names that message's date. Have it sent again without `--arrived`, blank its line, and leave both earlier
 sheets in.
 
 **Read standard error before you pay.** An old `--keep` still holds when a later correction arrives. So
-with a book, it lists every line that has a sheet for a disputed date, in the log's order, including
-repeats and dates outside the book. A line is `kept` if its sheet is the one that counts.
+before each book, standard error lists every line that has a sheet for a disputed date, in the log's order,
+including repeats and dates outside the book. A line is `kept` if its sheet is the one that counts.
 
     tally: line 8: set aside: 2027-01-11: Aroha 220, Bill -, Tui 70 = 290
     tally: line 9: kept: 2027-01-11: Aroha 230, Bill -, Tui 70 = 300
@@ -213,6 +214,8 @@ proved to pass.
 - The rest of `book`: reading each text, finding its yesterday in the log, and the printed lines and totals.
   [book.py](test/book.py) compares it with a separate model, on 800 logs and a whole year. Half of those
   logs have `--from` or `--to`. It also adds up six weeks' books, and compares them with the one for all six.
+  It checks what's said on standard error too, and that following the advice for two possible yesterdays
+  gives the book that the crew meant.
 - The warning of a sheet that's cut short. [cut_short.py](test/cut_short.py) tries about 2,000 cuts.
 - That the output is still printed if a warning can't be ([lost_warnings.py](test/lost_warnings.py)).
 - That a command gives an answer whenever its input is good. The proofs say what each step accepts and

@@ -800,3 +800,92 @@ test "a sheet that ends in a digit of a count is sent with a warning" with scena
       == stopped(1, "the message needs 13 characters, but the agreed length is 12")
   })
 }
+
+const three_undated = three_shearers.replace("start: 2027-01-04\n", "")
+
+test "counts outside the limits are sent as they are, and a lost yesterday isn't opened"
+    with scenarios {
+  with_tool(() => {
+    write_file("crew", three_undated)
+    today = "Aroha: 0 34 71 1000\nBill: - 0 - 65\nTui: 5 30 31 -\n"
+    expect run_command("encode crew - --yesterday lost", input: today) == CommandResult {
+      stdout: "hByxE6NvV7gHcO2M0\n",
+      stderr: "tally: yesterday's sheet isn't used without --arrived\n",
+    }
+  })
+}
+
+test "a message that's one character too long is refused" with scenarios {
+  with_tool(() => {
+    write_file("crew", three_undated + "length: 12\n")
+    today = "Aroha: 58 55 56 52\nBill: 47 49 44 43\nTui: 17 19 18 16\n"
+    expect run_command("encode crew -", input: today)
+      == stopped(1, "the message needs 13 characters, but the agreed length is 12")
+  })
+}
+
+test "a total that's wrong is a mistake in the sheet" with scenarios {
+  with_tool(() => {
+    write_file("crew", three_undated)
+    write_file("today", "Aroha: 58 55 56 52 = 221\nBill: 47 49 44 43 = 138\nTui: 17 19 18 16\n")
+    expect run_command("encode crew today")
+      == stopped(2, "today: line 2: the counts add up to 183, not 138")
+  })
+}
+
+test "the largest counts are printed with exact totals" with scenarios {
+  with_tool(() => {
+    write_file("crew", three_undated)
+    expect run_command("decode crew LrvHS1rvedhigKOP45kVHTcmyhc9YwFb9joc9sMHS1ayKkFNy7E0")
+      == CommandResult {
+        stdout: """
+          Aroha: 9223372036854775807 9223372036854775807 35 70 = 18446744073709551719
+          Bill: - - - -
+          Tui: 0 0 0 0 = 0
+          # total: 9223372036854775807 9223372036854775807 35 70 = 18446744073709551719
+
+          """,
+      }
+  })
+}
+
+test "a message with a slip in it is called damaged" with scenarios {
+  with_tool(() => {
+    write_file("crew", three_undated)
+    expect run_command("decode crew BjMX6RQoZPckR")
+      == stopped(1, "the message is damaged, or was written under a different agreement")
+  })
+}
+
+test "the message -h is read after --, or on standard input" with scenarios {
+  with_tool(() => {
+    write_file("crew", "periods: 1\nchange: 875\nalphabet: -h=\nshearer: A 0..9\n")
+    received = CommandResult { stdout: "A: 0 = 0\n# total: 0 = 0\n" }
+    expect run_command("decode crew -- -h") == received
+    expect run_command("decode crew", input: "-h\n") == received
+  })
+}
+
+test "two sheets for one date can't both be kept" with scenarios {
+  with_tool(() => {
+    expect book_of("g4oROW5fOyjBoi1\n\n8ByqVMHIpdSlRm1\n", "--keep 1 --keep 3")
+      == stopped(2, "can't keep both line 1 and line 3, which are different sheets for one date")
+  })
+}
+
+test "an error speaks of \"those dates\" only if they're less than the whole book" with scenarios {
+  with_tool(() => {
+    damaged = "line 2: the message is damaged, or was written under a different agreement"
+    expect book_of("g4oROW5fOyjBoi1\n2EFrVMHIpdSlRm\n", "--from 2027-01-11 --to 2027-01-17")
+      == unsettled([
+        damaged,
+        blank_advice,
+        "the log has no message for those dates that can be read",
+      ])
+
+    for options in ["", "--from 2027-01-04"] {
+      expect book_of("", options) == stopped(1, "the log has no message")
+      expect book_of("\n2EFrVMHIpdSlRm\n", options) == unsettled([damaged, blank_advice])
+    }
+  })
+}

@@ -53,9 +53,7 @@ const exit_output_lost = 3
 claim before message.encode(_, used, _) { not used.alphabet.is_weak() }
 
 // Once a command has read a message in one, it prints nothing until it has warned of that.
-claim before print(_) { has_warned_if_weak() }
-
-spec fn has_warned_if_weak() -> Bool {
+claim before print(_) {
   every message.decode(_, used, _) returned _ {
     not used.alphabet.is_weak() or any io.print_error(line) returned _ { line.contains("alphabet") }
   }
@@ -127,8 +125,6 @@ fn encode(agreed: Agreement, sheet_path: Path?, options: Encode) {
   claim if not options.arrived { read_yesterday never called }
   claim before message.encode(_, _, base) { options.arrived or base is none }
 
-  claim before print(_) { has_warned_if_weak() }
-
   // It prints one line, which decodes to the sheet that was read from `sheet_path`.
   claim if succeeds { print.calls.size == 1 }
   claim before print(line) {
@@ -172,8 +168,6 @@ fn encode(agreed: Agreement, sheet_path: Path?, options: Encode) {
 }
 
 fn decode(agreed: Agreement, given: Text?, options: Decode) {
-  claim before print(_) { has_warned_if_weak() }
-
   // All that it prints is a sheet that was decoded, so a refusal prints no counts.
   claim if succeeds { print.calls.size == 1 }
   claim before print(printed) {
@@ -193,8 +187,6 @@ fn decode(agreed: Agreement, given: Text?, options: Decode) {
 }
 
 fn make_book(agreed: Agreement, log_path: Path?, options: Book) {
-  claim before print(_) { has_warned_if_weak() }
-
   // All that it prints is a book that was compiled, so a refusal prints no book.
   claim if succeeds { print.calls.size == 1 }
   claim before print(printed) {

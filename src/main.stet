@@ -1,17 +1,15 @@
-// The command. This is the only module that reads or prints anything.
+// The commands.
 import cli
 import io
-import system
 import time
-import unicode
 import ./agreement { Agreement }
 import ./book { BadKeep, NoMessage, Span, Unsettled }
 import ./calendar { Day, Start }
-import ./entries { Mistake }
+import ./console { Stop, print, say }
 import ./log
 import ./message { Refusal, TooLong }
 import ./ranking
-import ./sheet { Sheet }
+import ./sheet
 
 // Sends a shearing crew's tally sheet as a short text.
 type Command =
@@ -42,13 +40,6 @@ Encode is cli.Cli { yesterday as "--yesterday SHEET" }
 Decode is cli.Cli { yesterday as "--yesterday SHEET" }
 Book is cli.Cli { keep as "--keep N", from as "--from DATE", to as "--to DATE" }
 
-// Why a run ends early.
-data Stop { exit_code: u8, reason: Text }
-
-const exit_refused = 1
-const exit_bad_input = 2
-const exit_output_lost = 3
-
 // No command writes a message in a weak alphabet.
 claim before message.encode(_, used, _) { not used.alphabet.is_weak() }
 
@@ -59,76 +50,15 @@ claim before print(_) {
   }
 }
 
-fn read_bytes(path: Path?) -> List<u8> {
-  io.reader_or_stdin(path).read_all() catch e {
-    fail Stop { exit_code: exit_bad_input, reason: e.unquoted() }
-  }
-}
-
-fn read_text(path: Path?) -> Text {
-  read_bytes(path).into_text() else fail bad_file(path, "it isn't UTF-8 text")
-}
-
-fn bad_file(path: Path?, problem: Str) -> Stop {
-  name = if path is some(named) { "{named}" } else { "standard input" }
-  Stop { exit_code: exit_bad_input, reason: "{name}: {problem}" }
-}
-
-fn read_agreement(path: Path) -> Agreement {
-  agreement.parse(read_text(path)) catch Mistake(mistake) { fail bad_file(path, mistake.message) }
-}
-
-data SheetFile { text: Text, sheet: Sheet }
-
-fn read_sheet(path: Path?, agreed: Agreement) -> SheetFile {
-  claim if succeeds { result.sheet.fits(agreed) }
-  claim if succeeds {
-    any read_text(from) returned text {
-      from == path and result.sheet.is_written_in(entries.lines_in(text), agreed)
-    }
-  }
-
-  text = read_text(path)
-  parsed = sheet.parse(text, agreed) catch Mistake(mistake) { fail bad_file(path, mistake.message) }
-  SheetFile { text, sheet: parsed }
-}
-
-fn read_yesterday(file: cli.File?, agreed: Agreement) -> Sheet? {
-  read_sheet((try file).path(), agreed).sheet
-}
-
-// A byte that isn't UTF-8 is damage. It becomes U+FFFD, which no alphabet has.
-fn read_received(path: Path?) -> Text { read_bytes(path).utf8_lossy() }
-
-// An alphabet has only visible characters, so any others were added on the way, and are dropped.
-fn message_in(received: Str) -> Text {
-  var visible = ""
-  for character in received.chars {
-    if not character.is_space() and not unicode.is_default_ignorable(character) {
-      visible.push_char(character)
-    }
-  }
-
-  visible
-}
-
-fn print(text: [u8]) {
-  claim if succeeds { io.printed() == text }
-
-  io.with_stdout(add => add(text)) catch e {
-    fail Stop { exit_code: exit_output_lost, reason: "the output is incomplete: {e.unquoted()}" }
-  }
-}
-
 fn encode(agreed: Agreement, sheet_path: Path?, options: Encode) {
   // Unless the user confirms that yesterday's sheet arrived, it's neither read nor used.
-  claim if not options.arrived { read_yesterday never called }
+  claim if not options.arrived { console.read_yesterday never called }
   claim before message.encode(_, _, base) { options.arrived or base is none }
 
   // It prints one line, which decodes to the sheet that was read from `sheet_path`.
   claim if succeeds { print.calls.size == 1 }
   claim before print(line) {
-    any read_sheet(from, _) returned today {
+    any console.read_sheet(from, _) returned today {
       from == sheet_path and any message.encode(sent, used, _) returned text {
         sent == today.sheet and used == agreed and line == text + "\n"
       }
@@ -138,30 +68,28 @@ fn encode(agreed: Agreement, sheet_path: Path?, options: Encode) {
   if agreed.alphabet.is_weak() {
     reason = "an alphabet of {agreed.alphabet.characters.size} characters lets too many typos "
       + "through. Agree on one with {agreed.alphabet.suggested_size()}"
-    fail Stop { exit_code: exit_bad_input, reason }
+    fail Stop.bad_input(reason)
   }
 
   if options.yesterday is not none and not options.arrived {
-    io.print_error("tally: yesterday's sheet isn't used without --arrived")
+    say("yesterday's sheet isn't used without --arrived")
   }
 
-  yesterday = if options.arrived { read_yesterday(options.yesterday, agreed) } else { none }
-  today = read_sheet(sheet_path, agreed)
+  yesterday = if options.arrived { console.read_yesterday(options.yesterday, agreed) } else { none }
+  today = console.read_sheet(sheet_path, agreed)
   if not today.sheet.follows(yesterday) {
     reason = "yesterday's sheet has to have an earlier date than today's"
-    fail Stop { exit_code: exit_bad_input, reason }
+    fail Stop.bad_input(reason)
   }
 
   text = message.encode(today.sheet, agreed, yesterday) catch TooLong(long) {
     reason =
       "the message needs {long.length} characters, but the agreed length is {agreed.max_length}"
-    fail Stop { exit_code: exit_refused, reason }
+    fail Stop.refused(reason)
   }
 
   if sheet.unfinished_line(today.text, agreed) is some(line) {
-    io.print_error(
-      "tally: warning: the sheet may be cut short, since there's no line feed after \"{line}\""
-    )
+    say("warning: the sheet may be cut short, since there's no line feed after \"{line}\"")
   }
 
   print(concat([text, "\n"]))
@@ -176,13 +104,13 @@ fn decode(agreed: Agreement, given: Text?, options: Decode) {
     }
   }
 
-  yesterday = read_yesterday(options.yesterday, agreed)
-  text = message_in(given else read_received(none))
+  yesterday = console.read_yesterday(options.yesterday, agreed)
+  text = console.message_in(given else console.read_received(none))
   today = message.decode(text, agreed, yesterday) catch Refusal(refusal) {
-    fail Stop { exit_code: exit_refused, reason: refusal.reason(agreed) }
+    fail Stop.refused(refusal.reason(agreed))
   }
 
-  warn_if_weak(agreed)
+  console.warn_if_weak(agreed)
   print(today.text(agreed))
 }
 
@@ -208,41 +136,38 @@ fn make_book(agreed: Agreement, log_path: Path?, options: Book) {
       and every book.compile(_, _, _) returned compiled { has_named_matches(compiled, start) }
   }
 
-  start = agreed.start else fail Stop {
-    exit_code: exit_bad_input,
-    reason: "a book needs an agreement with a start date",
-  }
+  start = agreed.start else fail Stop.bad_input("a book needs an agreement with a start date")
 
   span = parse_span(options, start)
-  texts = read_received(log_path).lines().map(line => message_in(line))
+  texts = console.read_received(log_path).lines().map(line => console.message_in(line))
   lines = log.read(texts, agreed)
   compiled = book.compile(lines, options.keep, span) catch e {
     is_narrowed = span != book.whole_season
     fail match e {
-      BadKeep(mistake) => Stop { exit_code: exit_bad_input, reason: mistake.reason() }
+      BadKeep(mistake) => Stop.bad_input(mistake.reason())
       NoMessage(_) => {
         dates = if is_narrowed { " for those dates" } else { "" }
-        Stop { exit_code: exit_refused, reason: "the log has no message{dates}" }
+        Stop.refused("the log has no message{dates}")
       }
       Unsettled(unsettled) => {
-        for doubt in unsettled.doubts { io.print_error("tally: {doubt.reason(agreed, start)}") }
+        for doubt in unsettled.doubts { say(doubt.reason(agreed, start)) }
         if unsettled.doubts.any(doubt => doubt.cause is :unread(_)) {
-          io.print_error(
-            "tally: to take out a line that can't be read, make it blank rather than delete it, "
+          say(
+            "to take out a line that can't be read, make it blank rather than delete it, "
               + "so that --keep still means the same lines"
           )
         }
 
         if is_narrowed and book.latest_in(span, lines) is none {
-          io.print_error("tally: the log has no message for those dates that can be read")
+          say("the log has no message for those dates that can be read")
         }
 
-        Stop { exit_code: exit_refused, reason: "there's no book until all of that is settled" }
+        Stop.refused("there's no book until all of that is settled")
       }
     }
   }
 
-  warn_if_weak(agreed)
+  console.warn_if_weak(agreed)
   list_disputed(lines, compiled, agreed, start)
   warn_of_matches(compiled, start)
   print(compiled.text(agreed, start))
@@ -259,7 +184,7 @@ fn list_disputed(lines: [log.Line], compiled: book.Book, agreed: Agreement, star
       rulings[i].is_kept or has_said_set_aside(rulings[i].line_number)
     }
 
-    io.print_error("tally: {ruling.text(agreed, start)}")
+    say(ruling.text(agreed, start))
   }
 }
 
@@ -274,7 +199,7 @@ fn warn_of_matches(compiled: book.Book, start: Start) {
       }
     }
 
-    io.print_error("tally: warning: same counts on {calendar.dates_text(start, days)}")
+    say("warning: same counts on {calendar.dates_text(start, days)}")
   }
 }
 
@@ -318,18 +243,16 @@ fn parse_span(options: Book, start: Start) -> Span {
   first = parse_date_option("--from", options.from, start) else 0
   last = parse_date_option("--to", options.to, start)
   if last is some(day) and first > day {
-    fail Stop { exit_code: exit_bad_input, reason: "--from can't be a later date than --to" }
+    fail Stop.bad_input("--from can't be a later date than --to")
   }
 
   Span { first, last }
 }
 
 fn parse_date_option(name: Str, given: cli.AnyText?, start: Start) -> Day? {
-  calendar.parse_day(start, (try given).text()) else fail Stop {
-    exit_code: exit_bad_input,
-    reason: "{name} has to be a real date from {start} "
-      + "to {calendar.date_of(start, calendar.last_day)}",
-  }
+  calendar.parse_day(start, (try given).text()) else fail Stop.bad_input(
+    "{name} has to be a real date from {start} " + "to {calendar.date_of(start, calendar.last_day)}"
+  )
 }
 
 spec fn is_asked_for(span: Span, options: Book, start: Start) -> Bool {
@@ -346,16 +269,6 @@ spec fn is_asked_for(span: Span, options: Book, start: Start) -> Bool {
   has_first and has_last
 }
 
-// Call this before printing, since a closed pipe ends the program partway through the output.
-fn warn_if_weak(agreed: Agreement) {
-  if agreed.alphabet.is_weak() {
-    io.print_error(
-      "tally: warning: an alphabet of {agreed.alphabet.characters.size} characters is weak, "
-        + "so a typo may have got through"
-    )
-  }
-}
-
 fn run(command: Command) {
   claim never uses Stdout except [print]
 
@@ -364,22 +277,19 @@ fn run(command: Command) {
 
   match command {
     :encode(agreement_file, sheet_file, options) => {
-      encode(read_agreement(agreement_file.path()), sheet_file.path(), options)
+      encode(console.read_agreement(agreement_file.path()), sheet_file.path(), options)
     }
     :decode(agreement_file, given, options) => {
-      decode(read_agreement(agreement_file.path()), given?.text(), options)
+      decode(console.read_agreement(agreement_file.path()), given?.text(), options)
     }
     :book(agreement_file, log_file, options) => {
-      make_book(read_agreement(agreement_file.path()), log_file?.path(), options)
+      make_book(console.read_agreement(agreement_file.path()), log_file?.path(), options)
     }
   }
 }
 
 fn main() -> u8 {
-  command = cli.read<Command>("tally") catch e { return cli.report(e) }
-  run(command) catch stop {
-    return io.report(stop.exit_code, "tally: {system.unquoted_line(stop.reason)}")
-  }
-
+  command = cli.read<Command>(console.program_name) catch e { return cli.report(e) }
+  run(command) catch stop { return stop.report() }
   0
 }

@@ -1,5 +1,6 @@
 // These tests run the real main on a simulated machine.
 import shlex
+import system
 import server/scenarios { CommandResult, read_file, run_command, start_command, write_file }
 
 const agreement_text: [u8] = embed "../demo/agreement.txt"
@@ -150,7 +151,7 @@ test "any damage gets the same answer on standard input as in an argument" (nois
     piped = run_command("decode crew", input: garbled)
 
     // It's read or refused, and never blamed on the office's files. An argument can't hold a NUL.
-    expect piped.exit_code == if piped.stdout.is_empty() { exit_refused } else { 0 }
+    expect piped.exit_code == if piped.stdout.is_empty() { 1 } else { 0 }
     if not noise.has(0) {
       expect run_command(shlex.join(["decode", "crew", system.decode_file_name(garbled)])) == piped
     }
@@ -274,7 +275,7 @@ test "a huge number in the agreement is a mistake on its line, or does no harm" 
       write_file("crew", agreement_text.replace(right, mistyped))
       for command in ["encode crew tuesday", "decode crew {tuesday_by_counts}"] {
         run = run_command(command)
-        expect run.exit_code == exit_bad_input and run.stdout.is_empty()
+        expect run.exit_code == 2 and run.stdout.is_empty()
         expect run.stderr.starts_with("tally: crew: line {line_number}: ")
       }
     }

@@ -2,6 +2,8 @@
 import shlex
 import system
 import server/scenarios { CommandResult, read_file, run_command, start_command, write_file }
+import ./agreement
+import ./sheet
 
 const agreement_text: [u8] = embed "../demo/agreement.txt"
 const monday_text: [u8] = embed "../demo/monday.txt"

@@ -1,16 +1,16 @@
-// The shed's tally book, which has the one sheet that counts for each date.
+// Chooses the one sheet that counts for each date of the shed's tally book. book_report.stet words
+// the result.
 part book_proofs
 
-import ./agreement { Agreement }
-import ./calendar { Day, Start }
+import ./calendar { Day }
 import ./log { Line, Problem }
-import ./sheet { Cell, Sheet, sum_text }
+import ./sheet { Cell, Sheet }
 
 // The days that a book is asked for, including both ends. With no `last`, it ends at the log's
 // latest.
 pub data Span { first: Day = 0, last: Day? = none } where first <= (last else first)
 
-pub const whole_season = Span {}
+const whole_season = Span {}
 
 fn Span.has(self, day: Day) -> Bool { @first <= day <= (@last else calendar.last_day) }
 
@@ -20,40 +20,19 @@ pub type Season = List<Sheet?> where it.size == calendar.last_day + 1
 // A book shows the season's days from `first` to `last`.
 pub data Book { season: Season, first: Day, last: Day } where first <= last
 
-fn Book.days(self) -> [Sheet?] { @season[@first..=@last] }
+pub fn Book.days(self) -> [Sheet?] { @season[@first..=@last] }
 
 // A mistake in the numbers of the lines to keep.
 pub type BadKeep = no_text(Int) | different_sheets(Int, Int)
 
-pub fn BadKeep.reason(self) -> Text {
-  match self {
-    :no_text(number) => "can't keep line {number}, which is blank or isn't there"
-    :different_sheets(first, second) => {
-      "can't keep both line {first} and line {second}, which are different sheets for one date"
-    }
-  }
-}
+// No sheet was read from the whole log, or none for the dates that the span narrows it to.
+pub type NoMessage = in_log | for_dates
 
-// Every line that stands in the way of a book, in the log's order.
-pub data Unsettled { doubts: List<Doubt> }
+// Every line that stands in the way of a book, in the log's order. `no_message` is there if the
+// lines that could be read wouldn't make a book anyway.
+pub data Unsettled { doubts: List<Doubt>, no_message: NoMessage? }
 pub data Doubt { line_number: Int, cause: Cause }
 pub type Cause = unread(Problem) | disputed(Day, Sheet)
-
-pub fn Doubt.reason(self, agreement: Agreement, start: Start) -> Text {
-  require if @cause is :disputed(_, sheet) { sheet.fits(agreement) }
-
-  why = match @cause {
-    :unread(problem) => problem.reason(agreement)
-    :disputed(day, sheet) => {
-      "the sheets for {calendar.date_of(start, day)} are in dispute. Choose one with --keep. "
-        + "This one has {tallies_of(sheet, agreement)}"
-    }
-  }
-
-  "line {@line_number}: {why}"
-}
-
-pub data NoMessage {}
 
 // `keep` has the numbers, from 1, of the lines whose sheets count in place of others for their
 // dates. A doubt about any line stops the book, even if that line is for a day outside the span.
@@ -94,17 +73,21 @@ pub fn compile(lines: [Line], keep: [Int], span: Span = whole_season) -> Book {
     (cause_for(line, unsettled) is not none) == is_in_doubt(line, lines, keep)
   }
 
+  latest = latest_in(span, lines)
+  no_message: NoMessage = if span == whole_season { :in_log } else { :for_dates }
   doubts = find_doubts(lines, unsettled)
   prove if not doubts.is_empty() { is_in_doubt(lines[doubts[0].line_number - 1], lines, keep) }
-  if not doubts.is_empty() { fail Unsettled { doubts } }
+  if not doubts.is_empty() {
+    fail Unsettled { doubts, no_message: if latest is none { no_message } else { none } }
+  }
 
   prove is_season_of(season, lines, keep)
-  latest = latest_in(span, lines) else fail NoMessage {}
-  Book { season, first: span.first, last: span.last else latest }
+  latest_day = latest else fail no_message
+  Book { season, first: span.first, last: span.last else latest_day }
 }
 
 // Returns the last day of the span that a sheet was read for, if there is one.
-pub fn latest_in(span: Span, lines: [Line]) -> Day? {
+fn latest_in(span: Span, lines: [Line]) -> Day? {
   claim if result is some(day) {
     span.has(day) and any line in lines { line is :read(sheet) and sheet.day == day }
   }
@@ -220,14 +203,6 @@ pub fn Book.rulings(self, lines: [Line]) -> List<Ruling> {
   rulings
 }
 
-pub fn Ruling.text(self, agreement: Agreement, start: Start) -> Text {
-  require @sheet.fits(agreement)
-
-  verdict = if @is_kept { "kept" } else { "set aside" }
-  date = calendar.date_of(start, @day)
-  "line {@line_number}: {verdict}: {date}: {tallies_of(@sheet, agreement)}"
-}
-
 // Returns each group of the season's working days that have the same counts, if one of those days
 // is in the book. The days are in order, and the groups are in the order of their first days.
 pub fn Book.matching_days(self) -> List<List<Day>> {
@@ -253,33 +228,4 @@ pub fn Book.matching_days(self) -> List<List<Day>> {
   }
 
   by_counts.values().filter(days => days.size > 1 and days.any(day => @first <= day <= @last))
-}
-
-pub fn Book.text(self, agreement: Agreement, start: Start) -> Text {
-  require @season.all(counted => counted?.fits(agreement) else true)
-
-  var text = ""
-  for at, counted in @days() {
-    tallies = if counted is some(sheet) { tallies_of(sheet, agreement) } else { "missing" }
-    text.add("{calendar.date_of(start, @first + at)}: {tallies}\n")
-  }
-
-  sheets = @days().filter_map(counted => counted)
-  for at, shearer in agreement.shearers {
-    text.add("{shearer.name}: {sum_text(sheets.flat_map(sheet => sheet.rows[at]))}\n")
-  }
-
-  total = sum_text(sheets.flat_map(sheet => sheet.cells()))
-  text.add("# total: {total}, days missing: {@days().size - sheets.size}\n")
-  text
-}
-
-fn tallies_of(sheet: Sheet, agreement: Agreement) -> Text {
-  require sheet.fits(agreement)
-
-  by_shearer = List.filled_by(sheet.rows.size, at => {
-    "{agreement.shearers[at].name} {sum_text(sheet.rows[at])}"
-  })
-
-  "{by_shearer.join(", ")} = {sum_text(sheet.cells())}"
 }

@@ -17,7 +17,7 @@ test "each date counts once, from the start to the latest" {
 }
 
 test "a log with no message has no book" {
-  expect compile(List.filled(each(0, 2), Line.blank), []) fails NoMessage {}
+  expect compile(List.filled(each(0, 2), Line.blank), []) fails NoMessage.in_log
 }
 
 test "every line that can't be read or is disputed is named" {
@@ -33,16 +33,20 @@ test "every line that can't be read or is disputed is named" {
   unread = Doubt { line_number: 2, cause: :unread(garbled) }
   expect compile(lines, each<List<Int>>([], [2], [3])) fails Unsettled {
     doubts: [disputed(1, 1, 7), unread, disputed(5, 1, 8), disputed(6, 1, 7)],
+    no_message: none,
   }
 
-  expect compile(lines, [5]) fails Unsettled { doubts: [unread] }
+  expect compile(lines, [5]) fails Unsettled { doubts: [unread], no_message: none }
 }
 
 test "keeping a line settles its date, and no other" {
   lines: List<Line> = [line_on(0, 7), line_on(0, 8), line_on(1, 7), line_on(1, 8), line_on(0, 8)]
   expect compile(lines, [1, 4]).days() == [sheet_on(0, 7), sheet_on(1, 8)]
   expect compile(lines, [3, 5, 2, 2]).days() == [sheet_on(0, 8), sheet_on(1, 7)]
-  expect compile(lines, [2]) fails Unsettled { doubts: [disputed(3, 1, 7), disputed(4, 1, 8)] }
+  expect compile(lines, [2]) fails Unsettled {
+    doubts: [disputed(3, 1, 7), disputed(4, 1, 8)],
+    no_message: none,
+  }
 }
 
 test "a blank line, one that isn't there or two sheets for a date can't be kept" {
@@ -66,11 +70,16 @@ test "a span has both of its ends, and with no last day it ends at the log's lat
   expect compile(lines, [], Span { first: 4, last: 365 }).days().size == 362
 
   empty = each(Span { last: 0 }, Span { first: 3, last: 3 }, Span { first: 5 }, Span { first: 365 })
-  expect compile(lines, [], empty) fails NoMessage {}
+  expect compile(lines, [], empty) fails NoMessage.for_dates
 }
 
 test "a doubt stops the book for any span" {
-  span = each(Span { last: 0 }, Span { first: 3 }, Span { first: 9 })
+  (span, no_message) = each<(Span, NoMessage?)>(
+    (Span { last: 0 }, none),
+    (Span { first: 3 }, none),
+    (Span { first: 9 }, :for_dates),
+  )
+
   lines: List<Line> = [line_on(0, 7), line_on(0, 8), line_on(3, 7), :unread(garbled)]
   expect compile(lines, [], span) fails Unsettled {
     doubts: [
@@ -78,6 +87,7 @@ test "a doubt stops the book for any span" {
       disputed(2, 0, 8),
       Doubt { line_number: 4, cause: :unread(garbled) },
     ],
+    no_message,
   }
 }
 
@@ -108,53 +118,4 @@ test "days match only in every count and absence, and not if they have no sheep"
     :read(Sheet { rows: [second], day: 1 }),
   ]
   expect compile(lines, []).matching_days().is_empty()
-}
-
-fn printed(days: [Sheet?], first: Day = 0) -> Text {
-  crew =
-    agreement.parse("periods: 2\nchange: 1\nstart: 2028-02-28\nshearer: Z 0..9\nshearer: A 0..9")
-  season = List.filled_by(calendar.last_day + 1, day => days.get(day - first) else none)
-  book = Book { season, first, last: first + days.size - 1 }
-  book.text(crew, crew.start else panic("it has one"))
-}
-
-test "a sum is a dash only if it covers nothing but absences" {
-  away = List.filled(2, Cell.absent)
-  nobody = Sheet { rows: [away, away], day: 0 }
-  expect printed([nobody]) == "2028-02-28: Z -, A - = -\nZ: -\nA: -\n# total: -, days missing: 0\n"
-
-  idle = Sheet { rows: [away, [:absent, :sheared(0)]], day: 2 }
-  expect printed([nobody, none, idle]) == """
-    2028-02-28: Z -, A - = -
-    2028-02-29: missing
-    2028-03-01: Z -, A 0 = 0
-    Z: -
-    A: 0
-    # total: 0, days missing: 1
-
-    """
-}
-
-test "a book's dates and missing days begin at its first day" {
-  row = List.filled(2, Cell.sheared(3))
-  expect printed([none, Sheet { rows: [row, row], day: 365 }], first: 364) == """
-    2029-02-26: missing
-    2029-02-27: Z 6, A 6 = 12
-    Z: 6
-    A: 6
-    # total: 12, days missing: 1
-
-    """
-}
-
-test "a year of the largest counts adds up exactly" {
-  most = List.filled(2, Cell.sheared(Int.max_value()))
-  text = printed(List.filled_by(366, day => some(Sheet { rows: [most, most], day })))
-  expect text.ends_with("""
-    2029-02-27: Z 18446744073709551614, A 18446744073709551614 = 36893488147419103228
-    Z: 6751508330977695890724
-    A: 6751508330977695890724
-    # total: 13503016661955391781448, days missing: 0
-
-    """)
 }

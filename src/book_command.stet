@@ -6,6 +6,7 @@ import io
 import time
 import ./agreement { Agreement }
 import ./book { BadKeep, Book, NoMessage, Span, Unsettled }
+import ./book_report
 import ./calendar { Day, Start }
 import ./console { Stop, print, say }
 import ./log { Line }
@@ -25,7 +26,7 @@ pub fn run(agreed: Agreement, log_path: Path?, options: Options) {
     agreed.start is some(start) and any book.compile(_, keep, used) returned compiled {
       keep == options.keep
         and is_asked_for(used, options, start)
-        and printed == compiled.text(agreed, start)
+        and printed == book_report.text(compiled, agreed, start)
     }
   }
 
@@ -41,40 +42,35 @@ pub fn run(agreed: Agreement, log_path: Path?, options: Options) {
   }
 
   start = agreed.start else fail Stop.bad_input("a book needs an agreement with a start date")
-
   span = parse_span(options, start)
   texts = console.read_received(log_path).lines().map(line => console.message_in(line))
   lines = log.read(texts, agreed)
-  compiled = book.compile(lines, options.keep, span) catch e {
-    is_narrowed = span != book.whole_season
-    fail match e {
-      BadKeep(mistake) => Stop.bad_input(mistake.reason())
-      NoMessage(_) => {
-        dates = if is_narrowed { " for those dates" } else { "" }
-        Stop.refused("the log has no message{dates}")
-      }
-      Unsettled(unsettled) => {
-        for doubt in unsettled.doubts { say(doubt.reason(agreed, start)) }
-        if unsettled.doubts.any(doubt => doubt.cause is :unread(_)) {
-          say(
-            "to take out a line that can't be read, make it blank rather than delete it, "
-              + "so that --keep still means the same lines"
-          )
-        }
-
-        if is_narrowed and book.latest_in(span, lines) is none {
-          say("the log has no message for those dates that can be read")
-        }
-
-        Stop.refused("there's no book until all of that is settled")
-      }
-    }
-  }
+  compiled = compile_or_stop(lines, options.keep, span, agreed, start)
 
   console.warn_if_weak(agreed)
   list_disputed(lines, compiled, agreed, start)
   warn_of_matches(compiled, start)
-  print(compiled.text(agreed, start))
+  print(book_report.text(compiled, agreed, start))
+}
+
+fn compile_or_stop(
+  lines: [Line],
+  keep: [Int],
+  span: Span,
+  agreed: Agreement,
+  start: Start,
+) -> Book {
+  book.compile(lines, keep, span) catch e {
+    fail match e {
+      BadKeep(mistake) => Stop.bad_input(book_report.bad_keep_reason(mistake))
+      NoMessage(no_message) => Stop.refused(book_report.no_message_reason(no_message))
+      Unsettled(unsettled) => {
+        for doubt in unsettled.doubts { say(book_report.doubt_reason(doubt, agreed, start)) }
+        for note in book_report.unsettled_notes(unsettled) { say(note) }
+        Stop.refused(book_report.unsettled_reason)
+      }
+    }
+  }
 }
 
 fn list_disputed(lines: [Line], compiled: Book, agreed: Agreement, start: Start) {
@@ -88,7 +84,7 @@ fn list_disputed(lines: [Line], compiled: Book, agreed: Agreement, start: Start)
       rulings[i].is_kept or has_said_set_aside(rulings[i].line_number)
     }
 
-    say(ruling.text(agreed, start))
+    say(book_report.ruling_note(ruling, agreed, start))
   }
 }
 
@@ -103,7 +99,7 @@ fn warn_of_matches(compiled: Book, start: Start) {
       }
     }
 
-    say("warning: same counts on {calendar.dates_text(start, days)}")
+    say(book_report.same_counts_warning(days, start))
   }
 }
 

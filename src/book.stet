@@ -4,7 +4,7 @@ part book_proofs
 
 import ./calendar { Day }
 import ./log { Line, Problem }
-import ./sheet { Cell, Sheet }
+import ./sheet { Cell, DatedSheet }
 
 // The days that a book is asked for, including both ends. With no `last`, it ends at the log's
 // latest.
@@ -15,12 +15,12 @@ const whole_season = Span {}
 fn Span.has(self, day: Day) -> Bool { @first <= day <= (@last else calendar.last_day) }
 
 // There's an item for every day, which is the sheet that counts for it, or none if it's missing.
-pub type Season = List<Sheet?> where it.size == calendar.last_day + 1
+pub type Season = List<DatedSheet?> where it.size == calendar.last_day + 1
 
 // A book shows the season's days from `first` to `last`.
 pub data Book { season: Season, first: Day, last: Day } where first <= last
 
-pub fn Book.days(self) -> [Sheet?] { @season[@first..=@last] }
+pub fn Book.days(self) -> [DatedSheet?] { @season[@first..=@last] }
 
 // A mistake in the numbers of the lines to keep.
 pub type BadKeep = no_text(Int) | different_sheets(Int, Int)
@@ -32,13 +32,11 @@ pub type NoMessage = in_log | for_dates
 // lines that could be read wouldn't make a book anyway.
 pub data Unsettled { doubts: List<Doubt>, no_message: NoMessage? }
 pub data Doubt { line_number: Int, cause: Cause }
-pub type Cause = unread(Problem) | disputed(Day, Sheet)
+pub type Cause = unread(Problem) | disputed(Day, DatedSheet)
 
 // `keep` has the numbers, from 1, of the lines whose sheets count in place of others for their
 // dates. A doubt about any line stops the book, even if that line is for a day outside the span.
 pub fn compile(lines: [Line], keep: [Int], span: Span = whole_season) -> Book {
-  require lines.all(line => line is not :read(Sheet { day: none, .. }))
-
   claim (fails BadKeep(_)) == not can_keep(lines, keep)
   claim succeeds
     == (can_keep(lines, keep)
@@ -93,8 +91,8 @@ fn latest_in(span: Span, lines: [Line]) -> Day? {
   }
 
   claim every line in lines {
-    if line is :read(sheet) and sheet.day is some(day) and span.has(day) {
-      result is some(latest) and day <= latest
+    if line is :read(sheet) and span.has(sheet.day) {
+      result is some(latest) and sheet.day <= latest
     }
   }
 
@@ -102,10 +100,10 @@ fn latest_in(span: Span, lines: [Line]) -> Day? {
 }
 
 // A kept line that can't be read is passed over here, and is then one of the doubts.
-fn kept_sheets(lines: [Line], keep: [Int]) -> List<Sheet> {
+fn kept_sheets(lines: [Line], keep: [Int]) -> List<DatedSheet> {
   claim succeeds == can_keep(lines, keep)
   claim if succeeds {
-    every sheet: Sheet { result.has(sheet) == is_kept(sheet, lines, keep) }
+    every sheet: DatedSheet { result.has(sheet) == is_kept(sheet, lines, keep) }
   }
 
   for number in keep {
@@ -129,8 +127,8 @@ fn are_rivals(a: Line, b: Line) -> Bool {
   a is :read(first) and b is :read(second) and first.day == second.day and first != second
 }
 
-fn sheets_in(lines: [Line]) -> List<Sheet> {
-  claim every sheet: Sheet { result.has(sheet) == lines.has(:read(sheet)) }
+fn sheets_in(lines: [Line]) -> List<DatedSheet> {
+  claim every sheet: DatedSheet { result.has(sheet) == lines.has(:read(sheet)) }
 
   lines.filter_map(line => line.sheet())
 }
@@ -156,7 +154,7 @@ fn cause_for(line: Line, unsettled: [Bool]) -> Cause? {
 
   match line {
     :unread(problem) => :unread(problem)
-    :read(sheet) if sheet.day is some(day) and unsettled[day] => :disputed(day, sheet)
+    :read(sheet) if unsettled[sheet.day] => :disputed(sheet.day, sheet)
     :read(_) | :blank => none
   }
 }
@@ -168,15 +166,13 @@ fn disputed_days(lines: [Line], season: Season) -> List<Bool> {
 
   var disputed = List.filled(season.size, false)
   for line in lines {
-    if line is :read(sheet) and sheet.day is some(day) and season[day] != sheet {
-      disputed[day] = true
-    }
+    if line is :read(sheet) and season[sheet.day] != sheet { disputed[sheet.day] = true }
   }
 
   disputed
 }
 
-fn first_on(day: Int, sheets: [Sheet]) -> Sheet? {
+fn first_on(day: Int, sheets: [DatedSheet]) -> DatedSheet? {
   claim (result is none) == every sheet in sheets { sheet.day != day }
   claim if result is some(sheet) { sheet.day == day and sheets.has(sheet) }
 
@@ -184,7 +180,7 @@ fn first_on(day: Int, sheets: [Sheet]) -> Sheet? {
 }
 
 // What became of a line that has a sheet for a disputed date.
-pub data Ruling { line_number: Int, day: Day, sheet: read Sheet, is_kept: Bool }
+pub data Ruling { line_number: Int, day: Day, sheet: read DatedSheet, is_kept: Bool }
 
 // `lines` are those that the book was compiled from. The rulings are in their order.
 pub fn Book.rulings(self, lines: [Line]) -> List<Ruling> {
@@ -195,8 +191,13 @@ pub fn Book.rulings(self, lines: [Line]) -> List<Ruling> {
   disputed = disputed_days(lines, @season)
   var rulings = List<Ruling>()
   for at, line in lines {
-    if line is :read(sheet) and sheet.day is some(day) and disputed[day] {
-      rulings.push(Ruling { line_number: at + 1, day, sheet, is_kept: @season[day] == sheet })
+    if line is :read(sheet) and disputed[sheet.day] {
+      rulings.push(Ruling {
+        line_number: at + 1,
+        day: sheet.day,
+        sheet,
+        is_kept: @season[sheet.day] == sheet,
+      })
     }
   }
 

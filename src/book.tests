@@ -1,6 +1,6 @@
 import ./sheet { Cell, Count }
 
-fn sheet_on(day: Day, count: Count) -> Sheet { Sheet { rows: [[:sheared(count)]], day } }
+fn sheet_on(day: Day, count: Count) -> DatedSheet { DatedSheet { rows: [[:sheared(count)]], day } }
 
 fn line_on(day: Day, count: Count) -> Line { :read(sheet_on(day, count)) }
 
@@ -114,8 +114,8 @@ test "days match only in every count and absence, and not if they have no sheep"
   )
 
   lines: List<Line> = [
-    :read(Sheet { rows: [first], day: 0 }),
-    :read(Sheet { rows: [second], day: 1 }),
+    :read(DatedSheet { rows: [first], day: 0 }),
+    :read(DatedSheet { rows: [second], day: 1 }),
   ]
   expect compile(lines, []).matching_days().is_empty()
 }

@@ -3,7 +3,7 @@ part of book_command
 
 spec fn has_named_set_aside(lines: [Line], compiled: Book) -> Bool {
   every at, line in lines {
-    if line is :read(sheet) and sheet.day is some(day) and compiled.season[day] != sheet {
+    if line is :read(sheet) and compiled.season[sheet.day] != sheet {
       has_said_set_aside(at + 1)
     } else {
       true

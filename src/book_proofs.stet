@@ -4,10 +4,9 @@ part of book
 // With the same sheets kept, neither the order of the lines nor a repeat changes the book, or
 // whether there is one.
 pub fn order_is_ignored(a: [Line], keep_a: [Int], b: [Line], keep_b: [Int], span: Span) -> Bool {
-  proved require every line in a { line is not :read(Sheet { day: none, .. }) }
   proved require every line: Line { line is :blank or a.has(line) == b.has(line) }
   proved require can_keep(a, keep_a) and can_keep(b, keep_b)
-  proved require every sheet: Sheet { is_kept(sheet, a, keep_a) == is_kept(sheet, b, keep_b) }
+  proved require every sheet: DatedSheet { is_kept(sheet, a, keep_a) == is_kept(sheet, b, keep_b) }
 
   claim result
 
@@ -16,8 +15,6 @@ pub fn order_is_ignored(a: [Line], keep_a: [Int], b: [Line], keep_b: [Int], span
 
 // A day has the same sheet, or is missing, in every book of a log that shows it.
 pub fn day_is_the_same(lines: [Line], keep: [Int], a: Span, b: Span, day: Day) -> Bool {
-  proved require every line in lines { line is not :read(Sheet { day: none, .. }) }
-
   claim result
 
   one = outcome(lines, keep, a) else return true
@@ -30,7 +27,6 @@ pub fn day_is_the_same(lines: [Line], keep: [Int], a: Span, b: Span, day: Day) -
 // Cut a book's days in two, anywhere, and the books for the parts have each of its days just once.
 // So no day is paid twice or dropped, even if a part has no book.
 pub fn weeks_add_up(lines: [Line], keep: [Int], both: Span, cut: Day) -> Bool {
-  proved require every line in lines { line is not :read(Sheet { day: none, .. }) }
   proved require both.first < cut
 
   claim result
@@ -44,7 +40,7 @@ pub fn weeks_add_up(lines: [Line], keep: [Int], both: Span, cut: Day) -> Bool {
   has_just(earlier, whole.days()[..size]) and has_just(later, whole.days()[size..])
 }
 
-fn has_just(week: Book?, days: [Sheet?]) -> Bool {
+fn has_just(week: Book?, days: [DatedSheet?]) -> Bool {
   if week is some(made) { made.days() == days } else { days.all(counted => counted is none) }
 }
 
@@ -72,8 +68,8 @@ spec fn is_season_of(season: Season, lines: [Line], keep: [Int]) -> Bool {
   })
     // Each of the log's sheets is counted, unless another was kept for its date.
     and every line in lines {
-      if line is :read(sheet) and sheet.day is some(day) {
-        season[day] is some(counted)
+      if line is :read(sheet) {
+        season[sheet.day] is some(counted)
           and (counted == sheet
             or (is_kept(counted, lines, keep) and not is_kept(sheet, lines, keep)))
       } else {
@@ -100,11 +96,11 @@ spec fn has_other_sheet(lines: [Line], day: Day, season: Season) -> Bool {
   }
 }
 
-spec fn is_wanted(sheet: Sheet, span: Span) -> Bool {
-  sheet.day is some(day) and day >= span.first and not (span.last is some(last) and day > last)
+spec fn is_wanted(sheet: DatedSheet, span: Span) -> Bool {
+  sheet.day >= span.first and not (span.last is some(last) and sheet.day > last)
 }
 
-spec fn is_kept(sheet: Sheet, lines: [Line], keep: [Int]) -> Bool {
+spec fn is_kept(sheet: DatedSheet, lines: [Line], keep: [Int]) -> Bool {
   any number in keep {
     1 <= number <= lines.size and lines[number - 1] == :read(sheet)
   }
@@ -114,8 +110,8 @@ spec fn can_keep(lines: [Line], keep: [Int]) -> Bool {
   (every number in keep {
     1 <= number <= lines.size and lines[number - 1] is not :blank
   })
-    and every a: Sheet {
-      every b: Sheet {
+    and every a: DatedSheet {
+      every b: DatedSheet {
         not (is_kept(a, lines, keep) and is_kept(b, lines, keep)) or a.day != b.day or a == b
       }
     }
@@ -130,9 +126,9 @@ spec fn is_in_doubt(line: Line, lines: [Line], keep: [Int]) -> Bool {
     :blank => false
     :unread(_) => true
     :read(sheet) => {
-      (any other: Sheet {
+      (any other: DatedSheet {
         lines.has(:read(other)) and other.day == sheet.day and other != sheet
-      }) and every other: Sheet { other.day != sheet.day or not is_kept(other, lines, keep) }
+      }) and every other: DatedSheet { other.day != sheet.day or not is_kept(other, lines, keep) }
     }
   }
 }
@@ -160,7 +156,7 @@ spec fn are_rulings_on(rulings: [Ruling], lines: [Line], season: Season) -> Bool
       and has_other_sheet(lines, ruling.day, season)
   })
     and every at, line in lines {
-      if line is :read(sheet) and sheet.day is some(day) and has_other_sheet(lines, day, season) {
+      if line is :read(sheet) and has_other_sheet(lines, sheet.day, season) {
         any ruling in rulings { ruling.line_number == at + 1 }
       } else {
         true

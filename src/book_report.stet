@@ -2,7 +2,7 @@
 import ./agreement { Agreement }
 import ./book { BadKeep, Book, Doubt, NoMessage, Ruling, Unsettled }
 import ./calendar { Day, Start }
-import ./sheet { Sheet, sum_text }
+import ./sheet { DatedSheet, sum_text }
 
 pub fn text(compiled: Book, agreement: Agreement, start: Start) -> Text {
   require compiled.season.all(counted => counted?.fits(agreement) else true)
@@ -24,7 +24,7 @@ pub fn text(compiled: Book, agreement: Agreement, start: Start) -> Text {
   lines
 }
 
-fn tallies_of(sheet: Sheet, agreement: Agreement) -> Text {
+fn tallies_of(sheet: DatedSheet, agreement: Agreement) -> Text {
   require sheet.fits(agreement)
 
   by_shearer = List.filled_by(sheet.rows.size, at => {
@@ -66,7 +66,7 @@ pub fn doubt_reason(doubt: Doubt, agreement: Agreement, start: Start) -> Text {
   require if doubt.cause is :disputed(_, sheet) { sheet.fits(agreement) }
 
   why = match doubt.cause {
-    :unread(problem) => problem.reason(agreement)
+    :unread(problem) => problem.reason(agreement, start)
     :disputed(day, sheet) => {
       "the sheets for {calendar.date_of(start, day)} are in dispute. Choose one with --keep. "
         + "This one has {tallies_of(sheet, agreement)}"

@@ -1,6 +1,6 @@
 import ./sheet { Cell }
 
-fn printed(days: [Sheet?], first: Day = 0) -> Text {
+fn printed(days: [DatedSheet?], first: Day = 0) -> Text {
   crew =
     agreement.parse("periods: 2\nchange: 1\nstart: 2028-02-28\nshearer: Z 0..9\nshearer: A 0..9")
   season = List.filled_by(calendar.last_day + 1, day => days.get(day - first) else none)
@@ -10,10 +10,10 @@ fn printed(days: [Sheet?], first: Day = 0) -> Text {
 
 test "a sum is a dash only if it covers nothing but absences" {
   away = List.filled(2, Cell.absent)
-  nobody = Sheet { rows: [away, away], day: 0 }
+  nobody = DatedSheet { rows: [away, away], day: 0 }
   expect printed([nobody]) == "2028-02-28: Z -, A - = -\nZ: -\nA: -\n# total: -, days missing: 0\n"
 
-  idle = Sheet { rows: [away, [:absent, :sheared(0)]], day: 2 }
+  idle = DatedSheet { rows: [away, [:absent, :sheared(0)]], day: 2 }
   expect printed([nobody, none, idle]) == """
     2028-02-28: Z -, A - = -
     2028-02-29: missing
@@ -27,7 +27,7 @@ test "a sum is a dash only if it covers nothing but absences" {
 
 test "a book's dates and missing days begin at its first day" {
   row = List.filled(2, Cell.sheared(3))
-  expect printed([none, Sheet { rows: [row, row], day: 365 }], first: 364) == """
+  expect printed([none, DatedSheet { rows: [row, row], day: 365 }], first: 364) == """
     2029-02-26: missing
     2029-02-27: Z 6, A 6 = 12
     Z: 6
@@ -39,7 +39,7 @@ test "a book's dates and missing days begin at its first day" {
 
 test "a year of the largest counts adds up exactly" {
   most = List.filled(2, Cell.sheared(Int.max_value()))
-  year = printed(List.filled_by(366, day => some(Sheet { rows: [most, most], day })))
+  year = printed(List.filled_by(366, day => some(DatedSheet { rows: [most, most], day })))
   expect year.ends_with("""
     2029-02-27: Z 18446744073709551614, A 18446744073709551614 = 36893488147419103228
     Z: 6751508330977695890724

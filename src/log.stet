@@ -1,12 +1,12 @@
 // The office's log of texts, which may have arrived in any order, and any number of times.
 import ./agreement { Agreement }
-import ./calendar { Day }
+import ./calendar { Day, Start }
 import ./message { Refusal, Stamp }
-import ./sheet { Sheet }
+import ./sheet { DatedSheet, Sheet }
 
-pub type Line = blank | read(Sheet) | unread(Problem)
+pub type Line = blank | read(DatedSheet) | unread(Problem)
 
-pub fn Line.sheet(self) -> Sheet? {
+pub fn Line.sheet(self) -> DatedSheet? {
   if self is :read(sheet) { sheet } else { none }
 }
 
@@ -16,22 +16,20 @@ pub spec fn Line.fits(self, agreement: Agreement) -> Bool {
 
 pub type Problem =
   | refused(Refusal)
-  | no_yesterday(Day?)
-  | several_yesterdays(today: Day?, yesterday: Day?)
+  | no_yesterday(Day)
+  | several_yesterdays(today: Day, yesterday: Day)
 
-pub fn Problem.reason(self, agreement: Agreement) -> Text {
+pub fn Problem.reason(self, agreement: Agreement, start: Start) -> Text {
   match self {
     :refused(refusal) => refusal.reason(agreement)
     :no_yesterday(day) => {
-      "the message has changes from a sheet for {message.name_of_yesterday(day, agreement)}, "
+      "the message has changes from a sheet for {calendar.date_of(start, day)}, "
         + "which the log doesn't have"
     }
     // Taking out either sheet would have the changes read against the other, rightly or not.
     :several_yesterdays(today, yesterday) => {
-      own_date = if agreement.date_of(today) is some(date) { " for {date}" } else { "" }
-      "the message{own_date} has changes from a sheet for "
-        + "{message.name_of_yesterday(yesterday, agreement)}, "
-        + "and the log has more than one that it could be. "
+      "the message for {calendar.date_of(start, today)} has changes from a sheet for "
+        + "{calendar.date_of(start, yesterday)}, and the log has more than one that it could be. "
         + "Have it sent again without --arrived, blank this line, and leave both earlier sheets in"
     }
   }
@@ -74,6 +72,8 @@ fn distinct(texts: [Text]) -> List<Text> {
 }
 
 fn read_each(texts: [Text], agreement: Agreement) -> Map<Text, Line> {
+  proved require agreement.start is not none
+
   claim has_decoded_only_under(agreement)
   claim every text in texts { result.has(text) }
   claim every _, line in result { line.fits(agreement) }
@@ -87,7 +87,11 @@ fn read_each(texts: [Text], agreement: Agreement) -> Map<Text, Line> {
     invariant every i in 0..done { lines.has(by_date[i].1) }
 
     line = read_line(text, agreement, bases)
-    if line is :read(sheet) { bases.get_or_insert(Stamp.of(sheet), []).push_unique(sheet) }
+    if line is :read(sheet) {
+      base = sheet.to_sheet()
+      bases.get_or_insert(Stamp.of(base), []).push_unique(base)
+    }
+
     lines[text] = line
   }
 
@@ -112,7 +116,7 @@ fn day_of(text: Str, agreement: Agreement) -> Day {
 }
 
 fn read_line(text: Str, agreement: Agreement, bases: Bases) -> Line {
-  proved require all_fit(bases, agreement)
+  proved require agreement.start is not none and all_fit(bases, agreement)
 
   claim result.fits(agreement)
 
@@ -120,11 +124,15 @@ fn read_line(text: Str, agreement: Agreement, bases: Bases) -> Line {
 
   header = message.header_of(text, agreement) catch e { return :unread(:refused(e)) }
   wanted = header.base else return decode(text, agreement, none)
-  candidates = bases.get(wanted) else return :unread(:no_yesterday(wanted.day))
-  [base] = candidates else return :unread(:several_yesterdays(header.day, wanted.day))
+  candidates = bases.get(wanted) else return :unread(:no_yesterday(known(wanted.day)))
+  [base] = candidates else return :unread(:several_yesterdays(known(header.day), known(wanted.day)))
   decode(text, agreement, base)
 }
 
 fn decode(text: Str, agreement: Agreement, base: Sheet?) -> Line {
-  :read(message.decode(text, agreement, base) catch e { return :unread(:refused(e)) })
+  decoded = message.decode(text, agreement, base) catch e { return :unread(:refused(e)) }
+  :read(DatedSheet { day: known(decoded.day), rows: take decoded.rows })
 }
+
+// A message's days are optional only for the sake of agreements with no start, which have no log.
+fn known(day: Day?) -> Day { day else panic("with a start, every message has its days") }

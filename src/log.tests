@@ -6,14 +6,14 @@ fn crew() -> Agreement {
   agreement.parse("periods: 6\nchange: 3\nstart: 2027-01-04\nshearer: A 0..999")
 }
 
-fn sheet_on(day: Day, last: Cell) -> Sheet {
-  Sheet { rows: [List.filled(5, Cell.sheared(90)) + [last]], day }
+fn sheet_on(day: Day, last: Cell) -> DatedSheet {
+  DatedSheet { rows: [List.filled(5, Cell.sheared(90)) + [last]], day }
 }
 
-fn sheared(day: Day, count: Count) -> Sheet { sheet_on(day, :sheared(count)) }
+fn sheared(day: Day, count: Count) -> DatedSheet { sheet_on(day, :sheared(count)) }
 
-fn sent(sheet: Sheet, base: Sheet? = none) -> Text {
-  text = message.encode(sheet, crew(), base)
+fn sent(sheet: DatedSheet, base: DatedSheet? = none) -> Text {
+  text = message.encode(sheet.to_sheet(), crew(), base?.to_sheet())
   expect (message.header_of(text, crew()).base is none) == (base is none)
   text.utf8_lossy()
 }

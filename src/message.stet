@@ -39,7 +39,7 @@ pub fn Refusal.reason(self, agreement: Agreement) -> Text {
     :bad_character => "the message has a character that isn't in the agreed alphabet"
     :damaged => "the message is damaged, or was written under a different agreement"
     :needs_yesterday(day) => {
-      name = name_of_yesterday(day, agreement)
+      name = if agreement.date_of(day) is some(date) { "{date}" } else { "yesterday" }
       "the message has changes from {name}, so it needs --yesterday SHEET"
     }
     :wrong_yesterday(day) => {
@@ -52,10 +52,6 @@ pub fn Refusal.reason(self, agreement: Agreement) -> Text {
       "the message has changes from a different sheet than the one given as yesterday's{hint}"
     }
   }
-}
-
-pub fn name_of_yesterday(day: Day?, agreement: Agreement) -> Text {
-  if agreement.date_of(day) is some(date) { "{date}" } else { "yesterday" }
 }
 
 // All that a message of changes says about the sheet that they're from.

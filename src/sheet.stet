@@ -16,14 +16,25 @@ pub type Cell = absent | sheared(Count)
 pub data Sheet { rows: List<List<Cell>>, day: Day? = none }
 
 pub fn Sheet.fits(self, agreement: Agreement) -> Bool {
-  @rows.size == agreement.shearers.size
-    and @rows.all(row => row.size == agreement.periods)
-    and (@day is none) == (agreement.start is none)
+  rows_fit(@rows, agreement) and (@day is none) == (agreement.start is none)
 }
 
-pub fn Sheet.cells(self) -> List<Cell> { @rows.flat_map(row => row) }
+fn rows_fit(rows: [List<Cell>], agreement: Agreement) -> Bool {
+  rows.size == agreement.shearers.size and rows.all(row => row.size == agreement.periods)
+}
 
-pub fn Sheet.has_sheep(self) -> Bool { @rows.any(row => row.any(cell => cell.sheep() > 0)) }
+// A sheet that's known to have a day, as every one in the office's log does.
+pub data DatedSheet { rows: List<List<Cell>>, day: Day }
+
+pub fn DatedSheet.fits(self, agreement: Agreement) -> Bool {
+  rows_fit(@rows, agreement) and agreement.start is not none
+}
+
+pub fn DatedSheet.to_sheet(self) -> Sheet { Sheet { rows: @rows, day: @day } }
+
+pub fn DatedSheet.cells(self) -> List<Cell> { @rows.flat_map(row => row) }
+
+pub fn DatedSheet.has_sheep(self) -> Bool { @rows.any(row => row.any(cell => cell.sheep() > 0)) }
 
 // Any earlier date will do for yesterday, since crews take days off. With no dates, any sheet will.
 pub fn Sheet.follows(self, yesterday: Sheet?) -> Bool {

@@ -22,6 +22,9 @@ pub data Book { season: Season, first: Day, last: Day } where first <= last
 
 pub fn Book.days(self) -> [DatedSheet?] { @season[@first..=@last] }
 
+// Whether this is the sheet that counts for its date, even if that date is outside the book.
+pub fn Book.counts(self, sheet: DatedSheet) -> Bool { @season[sheet.day] == sheet }
+
 // A mistake in the numbers of the lines to keep.
 pub type BadKeep = no_text(Int) | different_sheets(Int, Int)
 
@@ -31,8 +34,18 @@ pub type NoMessage = in_log | for_dates
 // Every line that stands in the way of a book, in the log's order. `no_message` is there if the
 // lines that could be read wouldn't make a book anyway.
 pub data Unsettled { doubts: List<Doubt>, no_message: NoMessage? }
-pub data Doubt { line_number: Int, cause: Cause }
-pub type Cause = unread(Problem) | disputed(Day, DatedSheet)
+
+pub type Doubt = unread(line_number: Int, problem: Problem) | disputed(DisputedLine)
+
+pub fn Doubt.line_number(self) -> Int {
+  match self {
+    :unread(number, _) => number
+    :disputed(line) => line.number
+  }
+}
+
+// A line that has one of the different sheets for a date, whether or not --keep has settled that.
+pub data DisputedLine { number: Int, sheet: DatedSheet }
 
 // `keep` has the numbers, from 1, of the lines whose sheets count in place of others for their
 // dates. A doubt about any line stops the book, even if that line is for a day outside the span.
@@ -48,7 +61,7 @@ pub fn compile(lines: [Line], keep: [Int], span: Span = whole_season) -> Book {
   claim (fails Unsettled(_)) == (can_keep(lines, keep) and not is_settled(lines, keep))
   claim if fails Unsettled(refusal) {
     every number: Int {
-      (any doubt in refusal.doubts { doubt.line_number == number })
+      (any doubt in refusal.doubts { doubt.line_number() == number })
         == (1 <= number <= lines.size and is_in_doubt(lines[number - 1], lines, keep))
     }
   }
@@ -56,7 +69,7 @@ pub fn compile(lines: [Line], keep: [Int], span: Span = whole_season) -> Book {
   // It shows each disputed line's own sheet.
   claim if fails Unsettled(refusal) {
     every doubt in refusal.doubts {
-      if doubt.cause is :disputed(_, sheet) { lines.get(doubt.line_number - 1) == :read(sheet) }
+      if doubt is :disputed(line) { lines.get(line.number - 1) == :read(line.sheet) }
     }
   }
 
@@ -67,14 +80,14 @@ pub fn compile(lines: [Line], keep: [Int], span: Span = whole_season) -> Book {
 
   disputed = disputed_days(lines, season)
   unsettled = List.filled_by(disputed.size, day => disputed[day] and first_on(day, kept) is none)
-  prove every line in lines {
-    (cause_for(line, unsettled) is not none) == is_in_doubt(line, lines, keep)
+  prove every at, line in lines {
+    (doubt_about(at + 1, line, unsettled) is not none) == is_in_doubt(line, lines, keep)
   }
 
   latest = latest_in(span, lines)
   no_message: NoMessage = if span == whole_season { :in_log } else { :for_dates }
   doubts = find_doubts(lines, unsettled)
-  prove if not doubts.is_empty() { is_in_doubt(lines[doubts[0].line_number - 1], lines, keep) }
+  prove if not doubts.is_empty() { is_in_doubt(lines[doubts[0].line_number() - 1], lines, keep) }
   if not doubts.is_empty() {
     fail Unsettled { doubts, no_message: if latest is none { no_message } else { none } }
   }
@@ -141,20 +154,18 @@ fn find_doubts(lines: [Line], unsettled: [Bool]) -> List<Doubt> {
 
   var doubts = List<Doubt>()
   for at, line in lines {
-    if cause_for(line, unsettled) is some(cause) {
-      doubts.push(Doubt { line_number: at + 1, cause })
-    }
+    if doubt_about(at + 1, line, unsettled) is some(doubt) { doubts.push(doubt) }
   }
 
   doubts
 }
 
-fn cause_for(line: Line, unsettled: [Bool]) -> Cause? {
+fn doubt_about(number: Int, line: Line, unsettled: [Bool]) -> Doubt? {
   require unsettled.size == calendar.last_day + 1
 
   match line {
-    :unread(problem) => :unread(problem)
-    :read(sheet) if unsettled[sheet.day] => :disputed(sheet.day, sheet)
+    :unread(problem) => :unread(number, problem)
+    :read(sheet) if unsettled[sheet.day] => :disputed(DisputedLine { number, sheet })
     :read(_) | :blank => none
   }
 }
@@ -179,29 +190,19 @@ fn first_on(day: Int, sheets: [DatedSheet]) -> DatedSheet? {
   sheets.first_where(sheet => sheet.day == day)
 }
 
-// What became of a line that has a sheet for a disputed date.
-pub data Ruling { line_number: Int, day: Day, sheet: read DatedSheet, is_kept: Bool }
-
-// `lines` are those that the book was compiled from. The rulings are in their order.
-pub fn Book.rulings(self, lines: [Line]) -> List<Ruling> {
-  from lines
-
-  claim are_rulings_on(result, lines, @season)
+// `lines` are those that the book was compiled from. The result is in their order.
+pub fn Book.disputed_lines(self, lines: [Line]) -> List<DisputedLine> {
+  claim are_disputed_lines(result, lines, @season)
 
   disputed = disputed_days(lines, @season)
-  var rulings = List<Ruling>()
+  var found = List<DisputedLine>()
   for at, line in lines {
     if line is :read(sheet) and disputed[sheet.day] {
-      rulings.push(Ruling {
-        line_number: at + 1,
-        day: sheet.day,
-        sheet,
-        is_kept: @season[sheet.day] == sheet,
-      })
+      found.push(DisputedLine { number: at + 1, sheet })
     }
   }
 
-  rulings
+  found
 }
 
 // Returns each group of the season's working days that have the same counts, if one of those days

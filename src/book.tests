@@ -4,8 +4,8 @@ fn sheet_on(day: Day, count: Count) -> DatedSheet { DatedSheet { rows: [[:sheare
 
 fn line_on(day: Day, count: Count) -> Line { :read(sheet_on(day, count)) }
 
-fn disputed(line_number: Int, day: Day, count: Count) -> Doubt {
-  Doubt { line_number, cause: :disputed(day, sheet_on(day, count)) }
+fn disputed(number: Int, day: Day, count: Count) -> Doubt {
+  :disputed(DisputedLine { number, sheet: sheet_on(day, count) })
 }
 
 const garbled = Problem.refused(:damaged)
@@ -30,7 +30,7 @@ test "every line that can't be read or is disputed is named" {
     line_on(1, 7),
   ]
 
-  unread = Doubt { line_number: 2, cause: :unread(garbled) }
+  unread = Doubt.unread(2, garbled)
   expect compile(lines, each<List<Int>>([], [2], [3])) fails Unsettled {
     doubts: [disputed(1, 1, 7), unread, disputed(5, 1, 8), disputed(6, 1, 7)],
     no_message: none,
@@ -82,11 +82,7 @@ test "a doubt stops the book for any span" {
 
   lines: List<Line> = [line_on(0, 7), line_on(0, 8), line_on(3, 7), :unread(garbled)]
   expect compile(lines, [], span) fails Unsettled {
-    doubts: [
-      disputed(1, 0, 7),
-      disputed(2, 0, 8),
-      Doubt { line_number: 4, cause: :unread(garbled) },
-    ],
+    doubts: [disputed(1, 0, 7), disputed(2, 0, 8), Doubt.unread(4, garbled)],
     no_message,
   }
 }

@@ -78,13 +78,13 @@ fn list_disputed(lines: [Line], compiled: Book, agreed: Agreement, start: Start)
 
   claim has_named_set_aside(lines, compiled)
 
-  rulings = compiled.rulings(lines)
-  for done, ruling in rulings {
+  disputed = compiled.disputed_lines(lines)
+  for done, line in disputed {
     invariant every i in 0..done {
-      rulings[i].is_kept or has_said_set_aside(rulings[i].line_number)
+      compiled.counts(disputed[i].sheet) or has_said_set_aside(disputed[i].number)
     }
 
-    say(book_report.ruling_note(ruling, agreed, start))
+    say(book_report.ruling(line, compiled, agreed, start))
   }
 }
 

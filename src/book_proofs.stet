@@ -100,6 +100,7 @@ spec fn is_wanted(sheet: DatedSheet, span: Span) -> Bool {
   sheet.day >= span.first and not (span.last is some(last) and sheet.day > last)
 }
 
+// --keep names a line that has this sheet.
 spec fn is_kept(sheet: DatedSheet, lines: [Line], keep: [Int]) -> Bool {
   any number in keep {
     1 <= number <= lines.size and lines[number - 1] == :read(sheet)
@@ -137,27 +138,26 @@ spec fn are_doubts_before(doubts: [Doubt], end: Int, lines: [Line], unsettled: [
   require 0 <= end <= lines.size, unsettled.size == calendar.last_day + 1
 
   (every doubt in doubts {
-    1 <= doubt.line_number <= end
-      and cause_for(lines[doubt.line_number - 1], unsettled) == doubt.cause
+    number = doubt.line_number()
+    1 <= number <= end and doubt_about(number, lines[number - 1], unsettled) == doubt
   })
     and every at in 0..end {
-      cause_for(lines[at], unsettled) is none or any doubt in doubts { doubt.line_number == at + 1 }
+      doubt_about(at + 1, lines[at], unsettled) is none
+        or any doubt in doubts { doubt.line_number() == at + 1 }
     }
 }
 
-// There's a ruling on each line that has a sheet for a disputed date, and on no other.
-spec fn are_rulings_on(rulings: [Ruling], lines: [Line], season: Season) -> Bool {
-  (every ruling in rulings {
-    1 <= ruling.line_number <= lines.size
-      and lines[ruling.line_number - 1] is :read(sheet)
-      and sheet == ruling.sheet
-      and sheet.day == ruling.day
-      and ruling.is_kept == (season[ruling.day] == sheet)
-      and has_other_sheet(lines, ruling.day, season)
+// `found` has each line that has a sheet for a disputed date, and no other.
+spec fn are_disputed_lines(found: [DisputedLine], lines: [Line], season: Season) -> Bool {
+  (every disputed in found {
+    1 <= disputed.number <= lines.size
+      and lines[disputed.number - 1] is :read(sheet)
+      and sheet == disputed.sheet
+      and has_other_sheet(lines, sheet.day, season)
   })
     and every at, line in lines {
       if line is :read(sheet) and has_other_sheet(lines, sheet.day, season) {
-        any ruling in rulings { ruling.line_number == at + 1 }
+        any disputed in found { disputed.number == at + 1 }
       } else {
         true
       }

@@ -1,6 +1,6 @@
 // Words a book, the notes that come with it, and the reasons that there may be none.
 import ./agreement { Agreement }
-import ./book { BadKeep, Book, Doubt, NoMessage, Ruling, Unsettled }
+import ./book { BadKeep, Book, DisputedLine, Doubt, NoMessage, Unsettled }
 import ./calendar { Day, Start }
 import ./sheet { DatedSheet, sum_text }
 
@@ -34,12 +34,19 @@ fn tallies_of(sheet: DatedSheet, agreement: Agreement) -> Text {
   "{by_shearer.join(", ")} = {sum_text(sheet.cells())}"
 }
 
-pub fn ruling_note(ruling: Ruling, agreement: Agreement, start: Start) -> Text {
-  require ruling.sheet.fits(agreement)
+// The office is told "kept" of any line whose sheet counts, even a repeat that --keep doesn't name.
+pub fn ruling(line: DisputedLine, compiled: Book, agreement: Agreement, start: Start) -> Text {
+  require line.sheet.fits(agreement)
 
-  verdict = if ruling.is_kept { "kept" } else { "set aside" }
-  date = calendar.date_of(start, ruling.day)
-  "line {ruling.line_number}: {verdict}: {date}: {tallies_of(ruling.sheet, agreement)}"
+  claim if compiled.season[line.sheet.day] == line.sheet {
+    result.starts_with("line {line.number}: kept: ")
+  } else {
+    result.starts_with("line {line.number}: set aside: ")
+  }
+
+  verdict = if compiled.counts(line.sheet) { "kept" } else { "set aside" }
+  date = calendar.date_of(start, line.sheet.day)
+  "line {line.number}: {verdict}: {date}: {tallies_of(line.sheet, agreement)}"
 }
 
 pub fn same_counts_warning(days: [Day], start: Start) -> Text {
@@ -63,23 +70,23 @@ pub table no_message_reason(no_message: NoMessage) -> Str {
 pub const unsettled_reason = "there's no book until all of that is settled"
 
 pub fn doubt_reason(doubt: Doubt, agreement: Agreement, start: Start) -> Text {
-  require if doubt.cause is :disputed(_, sheet) { sheet.fits(agreement) }
+  require if doubt is :disputed(line) { line.sheet.fits(agreement) }
 
-  why = match doubt.cause {
-    :unread(problem) => problem.reason(agreement, start)
-    :disputed(day, sheet) => {
-      "the sheets for {calendar.date_of(start, day)} are in dispute. Choose one with --keep. "
-        + "This one has {tallies_of(sheet, agreement)}"
+  why = match doubt {
+    :unread(_, problem) => problem.reason(agreement, start)
+    :disputed(line) => {
+      "the sheets for {calendar.date_of(start, line.sheet.day)} are in dispute. "
+        + "Choose one with --keep. This one has {tallies_of(line.sheet, agreement)}"
     }
   }
 
-  "line {doubt.line_number}: {why}"
+  "line {doubt.line_number()}: {why}"
 }
 
 // What's said once, after each doubt has had its line.
 pub fn unsettled_notes(unsettled: Unsettled) -> List<Text> {
   var notes = List<Text>()
-  if unsettled.doubts.any(doubt => doubt.cause is :unread(_)) {
+  if unsettled.doubts.any(doubt => doubt is :unread(_, _)) {
     notes.push(
       "to take out a line that can't be read, make it blank rather than delete it, "
         + "so that --keep still means the same lines"

@@ -13,7 +13,7 @@ const max_periods = 999
 
 pub type Limit = Int where 0 <= it <= max_limit
 pub type Periods = Int where 1 <= it <= max_periods
-pub type Positive = Size where it >= 1
+pub type Length = Size where it >= 1
 
 // `low` and `high` are the agreed limits on this shearer's count in one period, inclusive.
 pub data Shearer { name: Text, low: Limit, high: Limit } where low <= high
@@ -22,7 +22,7 @@ pub data Agreement {
   shearers: List<Shearer>,
   periods: Periods,
   max_change: Limit,  // how far a count may be from yesterday's, before it's escaped
-  max_length: Positive = 160,
+  max_length: Length = 160,
   alphabet: Alphabet = alphabet.letters_and_digits(),
   start: Start? = none,  // day 0, if sheets and messages have dates
 }
@@ -35,6 +35,7 @@ pub fn parse(text: Str) -> Agreement {
   var labels = Set<Text>()
   for entry in entries.parse(text) {
     if entry.label != "shearer" and labels.has(entry.label) {
+      // The owner asked that every error for breaking a rule about dates should say "date".
       setting = if entry.label == "start" { "the start date" } else { entry.label }
       fail entry.mistake("{setting} was given already")
     }
@@ -63,7 +64,10 @@ fn Agreement.apply(edit self, entry: Entry) {
       @periods = parse_periods(entry.value)
         else fail entry.mistake("periods has to be a whole number from 1 to {max_periods}")
     }
-    "length" => @max_length = parse_positive(entry)
+    "length" => {
+      @max_length = parse_length(entry.value)
+        else fail entry.mistake("length has to be a whole number from 1 to {Size.largest()}")
+    }
     "change" => {
       @max_change = parse_limit(entry.value)
         else fail entry.mistake("change has to be a whole number from 0 to {max_limit}")
@@ -133,13 +137,7 @@ fn parse_limit(text: Str) -> Limit? { Limit.of(try text.parse_digits(10)) }
 
 fn parse_periods(text: Str) -> Periods? { Periods.of(try text.parse_digits(10)) }
 
-fn parse_positive(entry: Entry) -> Positive {
-  if entry.value.parse_digits(10) is some(number) and Positive.of(number) is some(positive) {
-    return positive
-  }
-
-  fail entry.mistake("{entry.label} has to be a whole number from 1 to {Size.largest()}")
-}
+fn parse_length(text: Str) -> Length? { Length.of(try text.parse_digits(10)) }
 
 pub spec fn Agreement.has_usable_names(self) -> Bool {
   @has_distinct_names() and not @has_date_clash()

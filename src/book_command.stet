@@ -120,7 +120,6 @@ fn parse_span(options: Options, start: Start) -> Span {
 }
 
 fn parse_date_option(name: Str, given: cli.AnyText?, start: Start) -> Day? {
-  calendar.parse_day(start, (try given).text()) else fail Stop.bad_input(
-    "{name} has to be a real date from {start} " + "to {calendar.date_of(start, calendar.last_day)}"
-  )
+  calendar.parse_day(start, (try given).text())
+    else fail Stop.bad_input("{name} has to be {calendar.allowed_dates(start)}")
 }

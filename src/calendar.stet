@@ -31,6 +31,11 @@ pub fn parse_day(start: Start, text: Str) -> Day? {
   Day.of(time.days_between(start, try Date.parse(text)))
 }
 
+// What `parse_day` accepts, in the words of an error.
+pub fn allowed_dates(start: Start) -> Text {
+  "a real date from {start} to {date_of(start, last_day)}"
+}
+
 pub spec fn says_day(text: [u8], start: Start, day: Day) -> Bool {
   time.parsed_date(text) is some(date) and time.epoch_day(date) == time.epoch_day(start) + day
 }

@@ -57,7 +57,7 @@ pub fn parse(text: Str, agreement: Agreement) -> Sheet {
 
   spec lines = entries.lines_in(text)
   written = entries.parse(text)
-  day = if agreement.start is some(start) { some(parse_day(written, start)) } else { none }
+  day = if agreement.start is some(start) { some(parse_date_line(written, start)) } else { none }
   var rows = List.filled(agreement.shearers.size, List<Cell>())
   for done, entry in written {
     invariant every i in 0..done {
@@ -110,7 +110,7 @@ pub fn unfinished_line(text: Str, agreement: Agreement) -> Str? {
   if is_date or entry.value.has('=') { none } else { line }
 }
 
-fn parse_day(written: [Entry], start: Start) -> Day {
+fn parse_date_line(written: [Entry], start: Start) -> Day {
   claim if succeeds {
     any at in 0..written.size { is_only_date(written, at, start, result) }
   }
@@ -128,9 +128,8 @@ fn parse_day(written: [Entry], start: Start) -> Day {
     fail again.mistake("the date was given already")
   }
 
-  calendar.parse_day(start, written[at].value) else fail written[at].mistake(
-    "expected a real date from {start} to {calendar.date_of(start, calendar.last_day)}"
-  )
+  calendar.parse_day(start, written[at].value)
+    else fail written[at].mistake("expected {calendar.allowed_dates(start)}")
 }
 
 fn parse_row(entry: Entry, periods: Size) -> List<Cell> {

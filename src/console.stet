@@ -45,9 +45,7 @@ pub fn read_agreement(path: Path) -> Agreement {
   agreement.parse(read_text(path)) catch Mistake(mistake) { fail bad_file(path, mistake.message) }
 }
 
-pub data SheetFile { text: Text, sheet: Sheet }
-
-pub fn read_sheet(path: Path?, agreed: Agreement) -> SheetFile {
+pub fn read_sheet(path: Path?, agreed: Agreement) -> sheet.Parsed {
   claim if succeeds { result.sheet.fits(agreed) }
   claim if succeeds {
     any read_text(from) returned text {
@@ -55,9 +53,9 @@ pub fn read_sheet(path: Path?, agreed: Agreement) -> SheetFile {
     }
   }
 
-  text = read_text(path)
-  parsed = sheet.parse(text, agreed) catch Mistake(mistake) { fail bad_file(path, mistake.message) }
-  SheetFile { text, sheet: parsed }
+  sheet.parse(read_text(path), agreed) catch Mistake(mistake) {
+    fail bad_file(path, mistake.message)
+  }
 }
 
 pub fn read_yesterday(file: cli.File?, agreed: Agreement) -> Sheet? {

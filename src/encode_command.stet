@@ -3,7 +3,6 @@ import cli
 import ./agreement { Agreement }
 import ./console { Stop, print, say }
 import ./message { TooLong }
-import ./sheet
 
 pub data Options {
   yesterday: cli.File?,  // yesterday's sheet, which is used only with --arrived
@@ -49,7 +48,7 @@ pub fn run(agreed: Agreement, sheet_path: Path?, options: Options) {
     fail Stop.refused(reason)
   }
 
-  if sheet.unfinished_line(today.text, agreed) is some(line) {
+  if today.unfinished_line is some(line) {
     say("warning: the sheet may be cut short, since there's no line feed after \"{line}\"")
   }
 

@@ -205,8 +205,8 @@ test "just the weak sizes are refused and warned of, in both kinds of message" w
     for size in 2..=94 {
       agree_on_alphabet(alphabet_of_size(size))
       agreed = agreement.parse(read_file("crew") else panic("it was just written"))
-      monday = sheet.parse(monday_text.utf8_lossy(), agreed)
-      tuesday = sheet.parse(tuesday_printed, agreed)
+      monday = sheet.parse(monday_text.utf8_lossy(), agreed).sheet
+      tuesday = sheet.parse(tuesday_printed, agreed).sheet
 
       for (options, base) in [("", none), ("--yesterday monday --arrived", some(monday))] {
         text = message.encode(tuesday, agreed, base).utf8_lossy()
@@ -466,7 +466,8 @@ test "a book in a weak alphabet comes with one warning, and # starts no comment"
     weak = "periods: 1\nchange: 2\nstart: 2027-01-04\nalphabet: #x\nshearer: A 0..9"
     write_file("crew", weak)
     agreed = agreement.parse(weak)
-    text = message.encode(sheet.parse("date: 2027-01-04\nA: 7", agreed), agreed, none).utf8_lossy()
+    text =
+      message.encode(sheet.parse("date: 2027-01-04\nA: 7", agreed).sheet, agreed, none).utf8_lossy()
     expect text.starts_with("#")
     expect run_command("book crew", input: "{text}\n{text}") == CommandResult {
       stdout: "2027-01-04: A 7 = 7\nA: 7\n# total: 7, days missing: 0\n",

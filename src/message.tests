@@ -4,7 +4,7 @@ import ./sheet { Cell }
 
 const typical_text = "A: 12 0 -\nB: 3 14 9\nC: 7 7 7"
 
-fn typical() -> Sheet { sheet.parse(typical_text, small_crew()) }
+fn typical() -> Sheet { sheet.parse(typical_text, small_crew()).sheet }
 
 fn crew_with(characters: Str) -> Agreement {
   alphabet = Alphabet.parse(characters) else panic("a bad alphabet")

@@ -9,7 +9,7 @@ import ./sheet { Sheet }
 fn sheet_of(rows: Str, crew: Agreement) -> Sheet {
   var text = ""
   for at, row in rows.split('/').list() { text.add("{crew.shearers[at].name}: {row}\n") }
-  sheet.parse(text, crew)
+  sheet.parse(text, crew).sheet
 }
 
 fn expect_sent(crew: Agreement, today: Str, yesterday: Str?, pinned: Str) {

@@ -45,20 +45,28 @@ pub fn Sheet.follows(self, yesterday: Sheet?) -> Bool {
   true
 }
 
+// `unfinished_line` is the text's last line, if its very last character is a digit of a count.
+// Nothing then shows that the count is whole.
+pub data Parsed { sheet: Sheet, unfinished_line: Text? }
+
 // The lines may be in any order. A shearer with no line is a mistake, and isn't taken to be absent.
-pub fn parse(text: Str, agreement: Agreement) -> Sheet {
+pub fn parse(text: Str, agreement: Agreement) -> Parsed {
   claim never panics
 
   // It returns the sheet that's written, and refuses only a text that isn't a sheet.
-  claim if succeeds { result.is_written_in(entries.lines_in(text), agreement) }
+  claim if succeeds {
+    result.sheet.is_written_in(entries.lines_in(text), agreement)
+  }
+
   claim every sheet: Sheet {
-    if sheet.is_written_in(entries.lines_in(text), agreement) { succeeds and result == sheet }
+    if sheet.is_written_in(entries.lines_in(text), agreement) { succeeds and result.sheet == sheet }
   }
 
   spec lines = entries.lines_in(text)
   written = entries.parse(text)
   day = if agreement.start is some(start) { some(parse_date_line(written, start)) } else { none }
   var rows = List.filled(agreement.shearers.size, List<Cell>())
+  var last_row: Entry? = none
   for done, entry in written {
     invariant every i in 0..done {
       is_date_line(lines[i], agreement) or is_line_of(lines[i], rows, agreement)
@@ -88,6 +96,7 @@ pub fn parse(text: Str, agreement: Agreement) -> Sheet {
 
     if not rows[at].is_empty() { fail entry.mistake("{entry.label} was given already") }
     rows[at] = parse_row(entry, agreement.periods)
+    last_row = entry
   }
 
   if rows.find_where(row => row.is_empty()) is some(at) {
@@ -95,19 +104,15 @@ pub fn parse(text: Str, agreement: Agreement) -> Sheet {
     fail Mistake { message: "there's no line for {name}. Write - for each period of absence" }
   }
 
-  Sheet { rows, day }
+  Parsed { sheet: Sheet { rows, day }, unfinished_line: unfinished_line(text, last_row) }
 }
 
-// Returns the last line of a sheet's text, if its very last character is a digit of a count.
-// Nothing then shows that the count is whole.
-pub fn unfinished_line(text: Str, agreement: Agreement) -> Str? {
-  if not (try text.bytes.last()).is_digit() { return none }
-  line = try text.lines().last()
-
-  // A comment has no entry, and nor has a line that isn't a sheet's.
-  [entry] = (entries.parse(line) catch Mistake(_) { return none }) else return none
-  is_date = agreement.start is not none and entry.label == calendar.label
-  if is_date or entry.value.has('=') { none } else { line }
+// `last_row` is the last of the shearers' entries. A comment or the date may come after it.
+fn unfinished_line(text: Str, last_row: Entry?) -> Text? {
+  entry = try last_row
+  if entry.value.has('=') or not (try text.bytes.last()).is_digit() { return none }
+  lines = text.lines()
+  if entry.line_number == lines.size { try lines.last() } else { none }
 }
 
 fn parse_date_line(written: [Entry], start: Start) -> Day {

@@ -10,14 +10,14 @@ fn mistake_in(text: Str) -> Text {
 }
 
 test "rows take the agreement's order, and an absence isn't a zero" {
-  sheet = parse("Bill: - -\nMary Ann: 0  700 = 700", crew())
+  sheet = parse("Bill: - -\nMary Ann: 0  700 = 700", crew()).sheet
   expect sheet == Sheet { rows: [[:sheared(0), :sheared(700)], [:absent, :absent]] }
   expect sheet.text(crew()) == "Mary Ann: 0 700 = 700\nBill: - -\n# total: 0 700 = 700\n"
 }
 
 test "a printed sheet is read back the same" (a: Cell, b: Cell, c: Cell, d: Cell) {
   sheet = Sheet { rows: [[a, b], [c, d]] }
-  expect parse(sheet.text(crew()), crew()) == sheet
+  expect parse(sheet.text(crew()), crew()).sheet == sheet
 }
 
 test "the totals of the largest counts don't overflow" {
@@ -27,7 +27,7 @@ test "the totals of the largest counts don't overflow" {
 }
 
 test "a total may be padded with zeros, as a count may" {
-  expect parse("Mary Ann: 045 050 = 095\nBill: 00 00 = 00", crew())
+  expect parse("Mary Ann: 045 050 = 095\nBill: 00 00 = 00", crew()).sheet
     == Sheet { rows: [[:sheared(45), :sheared(50)], [:sheared(0), :sheared(0)]] }
   expect mistake_in("Bill: 01 02 = 030") == "line 1: the counts add up to 3, not 030"
 
@@ -61,7 +61,7 @@ fn mistake_in_dated(lines: Str) -> Text {
 test "the date may be anywhere, and is printed first" {
   var lines: List<Text> = ["Bill: - -", "Mary Ann: 1 2"]
   lines.insert(each(0..=2), " date :  2027-01-05 ")
-  sheet = parse(lines.join("\n"), dated_crew())
+  sheet = parse(lines.join("\n"), dated_crew()).sheet
   expect sheet.day == 1
   expect sheet.text(dated_crew())
     == "date: 2027-01-05\nMary Ann: 1 2 = 3\nBill: - -\n# total: 1 2 = 3\n"
@@ -83,12 +83,31 @@ test "with no start, date is a name like any other" {
   expect mistake_in("date: 2027-01-05") == "line 1: date isn't in the agreement"
 
   undated = agreements.parse("periods: 2\nchange: 5\nshearer: date 0..9")
-  expect parse("date: 1 2", undated).text(undated) == "date: 1 2 = 3\n# total: 1 2 = 3\n"
+  expect parse("date: 1 2", undated).sheet.text(undated) == "date: 1 2 = 3\n# total: 1 2 = 3\n"
+}
+
+fn unfinished_in(text: Str, names: [Str], start: Start? = none) -> Text? {
+  roster = names.map(name => "shearer: {name} 0..9\n").join("")
+  agreed = Agreement { ..agreements.parse("periods: 2\nchange: 5\n{roster}"), start }
+  parse(text, agreed).unfinished_line
 }
 
 test "a line is unfinished if it ends in a count, whatever the shearer is called" {
-  line = each("Bill: 1 2", " a=b: - 2", "x#: 1 2", "date: 1 2")
-  expect unfinished_line(each("", "\u{feff}", "A: 1 2 = 3\r\n") + line, crew()) == line
-  expect unfinished_line("date: 2027-01-05", dated_crew()) is none
-  expect unfinished_line(each("", "Bill: 1 -", "\u{feff}# Bill: 1 2"), crew()) is none
+  (name, line) =
+    each(("Bill", "Bill: 1 2"), ("a=b", " a=b: - 2"), ("x#", "x#: 1 2"), ("date", "date: 1 2"))
+
+  expect unfinished_in(each("", "\u{feff}") + line, [name]) == line
+  expect unfinished_in("A: 1 2 = 3\r\n{line}", ["A", name]) == line
+}
+
+test "a sheet that ends in anything but a count has no unfinished line" {
+  expect unfinished_in("Bill: 1 2\ndate: 2027-01-05", ["Bill"], dated_crew().start) is none
+
+  text = each("Bill: 1 2\n", "Bill: 1 -", "Bill: 1 2 = 3", "Bill: 1 2\n# Bill: 1 2")
+  expect unfinished_in(each("", "\u{feff}") + text, ["Bill"]) is none
+}
+
+test "a text with no rows is refused, so it has no line to warn of" {
+  expect mistake_in(each("", "\u{feff}# Bill: 1 2"))
+    == "there's no line for Mary Ann. Write - for each period of absence"
 }

@@ -7,7 +7,7 @@ pub fn printed_sheet_comes_back(sheet: Sheet, agreement: Agreement) -> Bool {
 
   claim succeeds and result
 
-  parse(sheet.text(agreement), agreement) == sheet
+  parse(sheet.text(agreement), agreement).sheet == sheet
 }
 
 // Each shearer has just one of these lines, and it says that shearer's row. So does the date, if

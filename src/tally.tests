@@ -2,7 +2,7 @@ import ./samples { DrawnSheet, small_crew }
 
 fn number_of(text: Str) -> Nat {
   crew = agreement.parse("periods: 2\nchange: 0\nshearer: A 10..12\nshearer: B 10..11")
-  pack(Writer.new(), sheet.parse(text, crew), Forecast.of_limits(crew))
+  pack(Writer.new(), sheet.parse(text, crew).sheet, Forecast.of_limits(crew))
 }
 
 test "the format, worked by hand" {
@@ -34,6 +34,6 @@ test "a sheet comes back from its changes" (drawn: DrawnSheet, yesterday: DrawnS
 }
 
 test "a day just like yesterday is number 0, even if a shearer is still away" {
-  same = sheet.parse("A: 9 20 5\nB: - - -\nC: 7 7 7", small_crew())
+  same = sheet.parse("A: 9 20 5\nB: - - -\nC: 7 7 7", small_crew()).sheet
   expect pack(Writer.new(), same, Forecast.of_changes(small_crew(), same)) == Nat.zero()
 }

@@ -60,6 +60,8 @@ fn compile_or_stop(
   agreed: Agreement,
   start: Start,
 ) -> Book {
+  proved require every line in lines { line.fits(agreed) }
+
   book.compile(lines, keep, span) catch e {
     fail match e {
       BadKeep(mistake) => Stop.bad_input(book_report.bad_keep_reason(mistake))

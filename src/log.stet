@@ -46,6 +46,7 @@ pub fn read(texts: [Text], agreement: Agreement) -> List<Line> {
   claim result.size == texts.size and every line in result { line.fits(agreement) }
 
   lines = read_each(distinct(texts), agreement)
+  prove every text in texts { lines.has(text) }
   texts.map(text => lines[text])
 }
 

@@ -48,7 +48,8 @@ fn run(command: Command) {
   }
 }
 
-fn main() -> u8 {
+// It's public for scenes.tests, which runs it for every command's tests.
+pub fn main() -> u8 {
   command = cli.read<Command>(console.program_name) catch e { return cli.report(e) }
   run(command) catch stop { return stop.report() }
   0

@@ -7,7 +7,7 @@ import ./scenes {
 import ./sheet
 
 // This is README.md's log, of seven lines.
-const demo_log = "LUZUOsMm1uB\nSJM3qexvdfc4\n\nN2rvGB691\nKfcC0\ndb81CeOTm9k4\nSJM3qexvdfc4\n"
+const demo_log: Str = embed "../demo/texts.txt"
 
 // Line 4 corrects line 1, and line 2 is the next day's.
 const corrected_log = "db81CeOTm9k4\n8N1j5tdpud32vj4\n\n9WdEWmChRnm5\n"
@@ -30,8 +30,9 @@ const misdated_log = "OsRDoL9BoDj4\nV0UDoL9BoDj4\n2XO3mRrk0\n"
 const blank_advice = "to take out a line that can't be read, make it blank rather than delete it, "
   + "so that --keep still means the same lines"
 
-fn book_of(texts: Str, options: Str) -> CommandResult {
-  write_file("crew", three_shearers)
+// `texts` go to standard input.
+fn book_of(texts: [u8], options: Str = "", agreed: [u8] = three_shearers) -> CommandResult {
+  write_file("crew", agreed)
   run_command("book crew {options}", input: texts)
 }
 
@@ -48,9 +49,7 @@ fn dispute_on(date: Str, figures: Str) -> Text {
 
 test "the book has each date once, whatever the texts went through" with scenarios {
   with_tool(() => {
-    write_file("crew", three_shearers)
-    texts = "LUZUOsMm1uB\nSJM3qexvdfc4\n\nN2rvGB691\nKfcC0\ndb81CeOTm9k4\nSJM3qexvdfc4\n"
-    write_file("texts", texts)
+    write_file("texts", demo_log)
     printed = CommandResult {
       stdout: """
         2027-01-04: Aroha 221, Bill -, Tui 70 = 291
@@ -66,27 +65,26 @@ test "the book has each date once, whatever the texts went through" with scenari
         """,
     }
 
-    expect run_command("book crew texts") == printed
-    expect run_command("book crew -", input: texts.lines().reversed().join("\n")) == printed
+    expect book_of("", "texts") == printed
+    expect book_of(demo_log.lines().reversed().join("\n"), "-") == printed
 
-    pasted = "\u{feff}" + texts.replace("\n", " \u{200b}\r\n").replace("c", "\u{a0}c")
-    expect run_command("book crew", input: pasted) == printed
+    pasted = "\u{feff}" + demo_log.replace("\n", " \u{200b}\r\n").replace("c", "\u{a0}c")
+    expect book_of(pasted) == printed
   })
 }
 
 test "there's no book without a start, a message or every line" with scenarios {
   with_tool(() => {
-    expect run_command("book crew", input: "{tuesday_by_counts}\n")
+    expect book_of("{tuesday_by_counts}\n", agreed: agreement_text)
       == stopped(2, "a book needs an agreement with a start date")
 
-    write_file("crew", three_shearers)
-    expect run_command("book crew missing") == stopped(2, "missing: no such file or folder")
+    expect book_of("", "missing") == stopped(2, "missing: no such file or folder")
     for empty in ["", "\n \u{feff}\r\n"] {
-      expect run_command("book crew", input: empty) == stopped(1, "the log has no message")
+      expect book_of(empty) == stopped(1, "the log has no message")
     }
 
     damaged = concat(["# texts\nKfcC", [u8(0xe2)], "\nKfcC0\n\nKfCc0\n8N1j5tdpud32vj4"])
-    expect run_command("book crew", input: damaged) == unsettled([
+    expect book_of(damaged) == unsettled([
       "line 1: the message has a character that isn't in the agreed alphabet",
       "line 2: the message has a character that isn't in the agreed alphabet",
       "line 5: the message is damaged, or was written under a different agreement",
@@ -164,7 +162,7 @@ test "with one date given, the book begins at the start or ends at the latest" w
         """,
     }
 
-    expect book_of(fortnight_log, "--from 2027-01-04") == book_of(fortnight_log, "")
+    expect book_of(fortnight_log, "--from 2027-01-04") == book_of(fortnight_log)
     expect book_of(fortnight_log, "--to 2028-01-04").stdout.ends_with(
       "2028-01-04: missing\nAroha: 1340\nBill: 542\nTui: 370\n# total: 2252, days missing: 360\n"
     )
@@ -215,8 +213,7 @@ test "a mistake in --from or --to exits with 2, whatever the log holds" with sce
       }
     }
 
-    write_file("crew", agreement_text)
-    expect run_command("book crew --from 2027-01-11", input: tuesday_by_counts)
+    expect book_of(tuesday_by_counts, "--from 2027-01-11", agreed: agreement_text)
       == stopped(2, "a book needs an agreement with a start date")
   })
 }
@@ -225,13 +222,12 @@ test "a mistake in --from or --to exits with 2, whatever the log holds" with sce
 
 test "a correction is a dispute until a line is kept" with scenarios {
   with_tool(() => {
-    write_file("crew", three_shearers)
-    expect run_command("book crew", input: corrected_log) == unsettled([
+    expect book_of(corrected_log) == unsettled([
       "line 1: {dispute_on("2027-01-05", "Aroha 221, Bill -, Tui 71 = 292")}",
       "line 4: {dispute_on("2027-01-05", "Aroha 231, Bill -, Tui 71 = 302")}",
     ])
 
-    expect run_command("book crew --keep 4", input: corrected_log) == CommandResult {
+    expect book_of(corrected_log, "--keep 4") == CommandResult {
       stdout: """
         2027-01-04: missing
         2027-01-05: Aroha 231, Bill -, Tui 71 = 302
@@ -249,10 +245,10 @@ test "a correction is a dispute until a line is kept" with scenarios {
         """,
     }
 
-    expect run_command("book crew --keep 1 --keep 4", input: corrected_log)
+    expect book_of(corrected_log, "--keep 1 --keep 4")
       == stopped(2, "can't keep both line 1 and line 4, which are different sheets for one date")
     for number in [-1, 0, 3, 5] {
-      expect run_command("book crew --keep {number}", input: corrected_log)
+      expect book_of(corrected_log, "--keep {number}")
         == stopped(2, "can't keep line {number}, which is blank or isn't there")
     }
   })
@@ -260,7 +256,7 @@ test "a correction is a dispute until a line is kept" with scenarios {
 
 test "the error for a dispute gives each line's figures" with scenarios {
   with_tool(() => {
-    expect book_of(demo_log + "LxcvQx27yaU4\n7CSKBodHVLa5\n", "") == unsettled([
+    expect book_of(demo_log + "LxcvQx27yaU4\n7CSKBodHVLa5\n") == unsettled([
       "line 8: {dispute_on("2027-01-11", "Aroha 220, Bill -, Tui 70 = 290")}",
       "line 9: {dispute_on("2027-01-11", "Aroha 230, Bill -, Tui 70 = 300")}",
     ])
@@ -394,17 +390,16 @@ test "changes with two possible yesterdays have to be sent again" with scenarios
 test "a book in a weak alphabet comes with one warning, and # starts no comment" with scenarios {
   with_tool(() => {
     weak = "periods: 1\nchange: 2\nstart: 2027-01-04\nalphabet: #x\nshearer: A 0..9"
-    write_file("crew", weak)
     agreed = agreement.parse(weak)
     text =
       message.encode(sheet.parse("date: 2027-01-04\nA: 7", agreed).sheet, agreed, none).utf8_lossy()
     expect text.starts_with("#")
-    expect run_command("book crew", input: "{text}\n{text}") == CommandResult {
+    expect book_of("{text}\n{text}", agreed: weak) == CommandResult {
       stdout: "2027-01-04: A 7 = 7\nA: 7\n# total: 7, days missing: 0\n",
       stderr: warning_for(2),
     }
 
-    expect run_command("book crew", input: "{text}\n?") == unsettled([
+    expect book_of("{text}\n?", agreed: weak) == unsettled([
       "line 2: the message has a character that isn't in the agreed alphabet",
       blank_advice,
     ])

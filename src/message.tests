@@ -11,6 +11,25 @@ fn crew_with(characters: Str) -> Agreement {
   Agreement { ..small_crew(), alphabet, max_length: 2000 }
 }
 
+// Tries every wrong character, and every swap of neighbors.
+fn expect_slips_refused(text: [u8], crew: Agreement, yesterday: Sheet?) {
+  for at in 0..text.size {
+    for character in crew.alphabet.characters {
+      var mistyped = copy text
+      mistyped[at] = character
+      if mistyped != text {
+        expect decode(mistyped, crew, yesterday) fails Refusal.damaged
+      }
+    }
+
+    var swapped = copy text
+    swapped.swap(at, max(at - 1, 0))
+    if swapped != text {
+      expect decode(swapped, crew, yesterday) fails Refusal.damaged
+    }
+  }
+}
+
 test "a sheet comes back from its message, in any alphabet" (drawn: DrawnSheet) {
   for crew in [crew_with("01"), crew_with("0123456789"), crew_with("-#:\"\\~")] {
     text = encode(drawn.sheet(), crew, none)
@@ -36,39 +55,19 @@ test "a wrong character of several bytes doesn't make a message too long" {
 }
 
 test "every wrong character and every swap of neighbors is caught" {
-  crew = small_crew()
-  text = encode(typical(), crew, none)
-  for at in 0..text.size {
-    for character in crew.alphabet.characters {
-      var mistyped = copy text
-      mistyped[at] = character
-      if mistyped != text { expect decode(mistyped, crew, none) fails Refusal.damaged }
-    }
+  text = encode(typical(), small_crew(), none)
+  expect_slips_refused(text, small_crew(), none)
 
-    var swapped = copy text
-    swapped.swap(at, (at + 1) % text.size)
-    if swapped != text { expect decode(swapped, crew, none) fails Refusal.damaged }
-  }
+  // The two ends aren't neighbors, so this swap isn't caught in every alphabet.
+  var ends_swapped = copy text
+  ends_swapped.swap(0, text.size - 1)
+  expect decode(ends_swapped, small_crew(), none) fails Refusal.damaged
 }
 
 test "a slip in either kind is caught, in an alphabet of any size" {
   crew = crew_with(List.filled_by(each(2..=94), at => u8(126 - at)).utf8_lossy())
   text = write(typical(), crew, each(none, some(typical())))
-  for at in 0..text.size {
-    for character in crew.alphabet.characters {
-      var mistyped = copy text
-      mistyped[at] = character
-      if mistyped != text {
-        expect decode(mistyped, crew, typical()) fails Refusal.damaged
-      }
-    }
-
-    var swapped = copy text
-    swapped.swap(at, max(at - 1, 0))
-    if swapped != text {
-      expect decode(swapped, crew, typical()) fails Refusal.damaged
-    }
-  }
+  expect_slips_refused(text, crew, typical())
 }
 
 test "a message that's cut short, or isn't in the alphabet, is refused" {
@@ -166,19 +165,5 @@ test "a slip in a dated message of either kind is caught" {
   crew = dated_crew()
   text = write(typical_on(each(8, 365)), crew, each(none, some(typical_on(7))))
   expect decode(text[..text.size - 1], crew, typical_on(7)) fails Refusal.damaged
-  for at in 0..text.size {
-    for character in crew.alphabet.characters {
-      var mistyped = copy text
-      mistyped[at] = character
-      if mistyped != text {
-        expect decode(mistyped, crew, typical_on(7)) fails Refusal.damaged
-      }
-    }
-
-    var swapped = copy text
-    swapped.swap(at, max(at - 1, 0))
-    if swapped != text {
-      expect decode(swapped, crew, typical_on(7)) fails Refusal.damaged
-    }
-  }
+  expect_slips_refused(text, crew, typical_on(7))
 }

@@ -6,16 +6,8 @@ pub const agreement_text: [u8] = embed "../demo/agreement.txt"
 pub const monday_text: [u8] = embed "../demo/monday.txt"
 pub const tuesday_text: [u8] = embed "../demo/tuesday.txt"
 
-pub const three_shearers = """
-  periods: 4
-  change: 5
-  start: 2027-01-04
-  shearer: Aroha 35..70
-  shearer: Bill 30..65
-  shearer: Tui 5..30
-
-  """
-
+// This one has a start, and the other agreement doesn't.
+pub const three_shearers: Str = embed "../demo/season.txt"
 pub const three_undated = three_shearers.replace("start: 2027-01-04\n", "")
 
 // A crew may be out for weeks with an old copy of the program, so these must never change.

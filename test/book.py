@@ -1,12 +1,11 @@
 #!/usr/bin/env python3
 """Compares $PROGRAM's book with a plain model, which knows what the crew meant by each text."""
 import collections
-import os
 import re
-import subprocess
 
-from format import (ABSENT, VISIBLE_ASCII, WEAK_SIZES, date_of, draw_crew, draw_next_day,
-                    draw_sheet, draw_start, message, rng, save_agreement, sheet_check)
+from support.draws import draw_crew, draw_next_day, draw_sheet, draw_start, rng
+from support.model import ABSENT, VISIBLE_ASCII, WEAK_SIZES, date_of, message, sheet_check
+from support.program import save_agreement, tally
 
 Sheet = collections.namedtuple("Sheet", "day rows")
 Line = collections.namedtuple("Line", "text sheet base")  # a blank or damaged one has no sheet
@@ -110,24 +109,23 @@ def model(crew, log, keep, first=None, last=None):
 
 
 def book(crew, log, keep, first=None, last=None):
-    command = [os.environ["PROGRAM"], "book", "crew", *(f"--keep={number}" for number in keep)]
+    command = ["book", "crew", *(f"--keep={number}" for number in keep)]
     command += [f"{option}={date_of(crew, day)}"
                 for option, day in [("--from", first), ("--to", last)] if day is not None]
     text = "".join(line.text + rng.choice(["\n", "\r\n"]) for line in log)
-    run = subprocess.run(command, input=text.encode(), capture_output=True)
-    errors = run.stderr.decode()
-    if run.returncode == 0:
-        said = errors.splitlines()
+    run = tally(*command, text=text)
+    if run.code == 0:
+        said = run.errors.splitlines()
         if len(crew["alphabet"]) in WEAK_SIZES:
             assert said.pop(0).startswith("tally: warning: an alphabet of")
-        return 0, run.stdout.decode(), said
+        return 0, run.output, said
 
-    assert not re.search("warning|kept|set aside", errors)
+    assert not re.search("warning|kept|set aside", run.errors)
     named = {int(number): re.findall(r"\d{4}-\d\d-\d\d|(?<=This one has ).*|" + RESEND, reason)
-             for number, reason in re.findall(r"line (\d+): (.*)", errors)}
-    if ADVICE in errors:
-        named[ADVICE] = errors.count(ADVICE)
-    return run.returncode, run.stdout.decode(), named
+             for number, reason in re.findall(r"line (\d+): (.*)", run.errors)}
+    if ADVICE in run.errors:
+        named[ADVICE] = run.errors.count(ADVICE)
+    return run.code, run.output, named
 
 
 def with_first_cell(sheet, cell):

@@ -1,11 +1,10 @@
 #!/usr/bin/env python3
 """Cuts sheets short, and checks that $PROGRAM never sends other counts without a warning."""
 import collections
-import os
-import subprocess
 
-from format import (ABSENT, VISIBLE_ASCII, date_lines, draw_crew, draw_sheet, draw_start, message,
-                    rng, save_agreement)
+from support.draws import draw_crew, draw_sheet, draw_start, rng
+from support.model import ABSENT, VISIBLE_ASCII, date_lines, message
+from support.program import save_agreement, tally
 
 
 def written(crew, rows, day):
@@ -35,19 +34,17 @@ def try_cuts(crew, day):
     whole, meant = written(crew, rows, day), message(crew, rows, None, day) + "\n"
     for size in range(max(len(whole) - 20, 1), len(whole) + 1):
         text = "".join(character for character, _ in whole[:size])
-        run = subprocess.run([os.environ["PROGRAM"], "encode", "crew", "-"], input=text.encode(),
-                             capture_output=True)
-        errors = run.stderr.decode()
-        is_warned = "cut short" in errors
-        if run.returncode != 0:
-            assert run.returncode == 2 and not is_warned and size < len(whole), (crew, text, run)
+        run = tally("encode", "crew", "-", text=text)
+        is_warned = "cut short" in run.errors
+        if run.code != 0:
+            assert run.code == 2 and not is_warned and size < len(whole), (crew, text, run)
             yield "refused"
             continue
 
-        assert is_warned or run.stdout.decode() == meant, (crew, text, run)
+        assert is_warned or run.output == meant, (crew, text, run)
         assert is_warned == whole[size - 1][1], (crew, text, run)
         last_line = text.removeprefix("\ufeff").split("\n")[-1]
-        assert f'"{last_line}"' in errors if is_warned else errors == "", (crew, text, run)
+        assert f'"{last_line}"' in run.errors if is_warned else run.errors == "", (crew, text, run)
         yield "warned" if is_warned else "sent"
 
 

@@ -1,27 +1,22 @@
 #!/usr/bin/env python3
 """Checks that $PROGRAM still prints its output if a warning can't be written."""
 import os
-import subprocess
 
-from format import save
+from support.program import save, tally
 
 
 def is_printed_anyway(command, text, warning):
-    def run(**streams):
-        return subprocess.run([os.environ["PROGRAM"], *command.split()], input=text.encode(),
-                              stdout=subprocess.PIPE, **streams)
-
-    heard = run(stderr=subprocess.PIPE)
-    assert heard.returncode == 0 and heard.stdout and warning in heard.stderr.decode()
+    heard = tally(*command.split(), text=text)
+    assert heard.code == 0 and heard.output and warning in heard.errors
 
     reader, unread_pipe = os.pipe()
     os.close(reader)
-    ways = [{"stderr": unread_pipe}, {"preexec_fn": lambda: os.close(2)}]
+    ways = [{"stderr": unread_pipe}, {"stderr": None, "preexec_fn": lambda: os.close(2)}]
     if os.path.exists("/dev/full"):
         ways.append({"stderr": os.open("/dev/full", os.O_WRONLY)})
     for way in ways:
-        unheard = run(**way)
-        assert (unheard.returncode, unheard.stdout) == (0, heard.stdout), (command, way, unheard)
+        unheard = tally(*command.split(), text=text, **way)
+        assert (unheard.code, unheard.output) == (0, heard.output), (command, way, unheard)
 
 
 save("crew", "periods: 4\nchange: 5\nstart: 2027-01-04\n"

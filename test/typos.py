@@ -5,23 +5,17 @@ It doesn't know which sizes are weak. For README.md's figures, run it in an empt
 argument of 200, which is the number of days to draw.
 """
 import itertools
-import os
 import random
-import subprocess
 import sys
 
-from format import VISIBLE_ASCII, message, printed, save
+from support.model import VISIBLE_ASCII, message, printed
+from support.program import save_agreement, tally
 
 DAYS = int(sys.argv[1]) if len(sys.argv) > 1 else 20
 TRIES_A_DAY = 2000
 TOO_MANY = 40  # in 40,000 tries. The owner calls a size weak at 54
 SHEARERS = [(f"S{at}", 35, 70) for at in range(8)]
 rng = random.Random(11)
-
-
-def tally(*arguments, text):
-    command = [os.environ["PROGRAM"], *arguments]
-    return subprocess.run(command, input=text, capture_output=True, text=True)
 
 
 def typos_past_check(sent, alphabet):
@@ -42,8 +36,7 @@ def typos_past_check(sent, alphabet):
 def try_size(size):
     """Returns whether encode gives a message, and the runs of decode that gave a wrong sheet."""
     crew = {"shearers": SHEARERS, "periods": 4, "change": 5, "alphabet": VISIBLE_ASCII[:size]}
-    roster = "".join(f"shearer: {name} {low}..{high}\n" for name, low, high in SHEARERS)
-    save("crew", f"periods: 4\nchange: 5\nlength: 200\nalphabet: {crew['alphabet']}\n{roster}")
+    save_agreement(crew, length=200)
 
     runs = []
     for _ in range(DAYS):
@@ -51,8 +44,8 @@ def try_size(size):
         for typed in typos_past_check(message(crew, today, None), crew["alphabet"]):
             runs.append(tally("decode", "crew", text=typed))
 
-    is_sent = tally("encode", "crew", "-", text=printed(crew, today)).stdout != ""
-    return is_sent, [run for run in runs if run.stdout != ""]
+    is_sent = tally("encode", "crew", "-", text=printed(crew, today)).output != ""
+    return is_sent, [run for run in runs if run.output != ""]
 
 
 def main():
@@ -61,7 +54,7 @@ def main():
         is_sent, wrong = try_size(size)
         rate = len(wrong) * 40_000 / (DAYS * TRIES_A_DAY)
         print(f"{size} characters: {rate:.0f} wrong sheets in 40,000")
-        if rate >= TOO_MANY and (is_sent or any("alphabet" not in run.stderr for run in wrong)):
+        if rate >= TOO_MANY and (is_sent or any("alphabet" not in run.errors for run in wrong)):
             unsafe.append(size)
 
     assert not unsafe, f"too many typos get through unnoticed with {unsafe} characters"

@@ -1,28 +1,24 @@
 #!/usr/bin/env python3
-"""Runs the built program, $PROGRAM, for a whole season and on its largest sheets."""
+"""Checks that $PROGRAM's messages are short, over a hundred days and for its largest sheets."""
 import math
-import os
 import random
-import subprocess
 
-VISIBLE_ASCII = "".join(map(chr, range(33, 127)))
+from support.model import VISIBLE_ASCII
+from support.program import save, save_agreement, tally
+
 rng = random.Random(1)
 
 
-def tally(*arguments, text=""):
-    command = [os.environ["PROGRAM"], *arguments]
-    return subprocess.run(command, input=text, stdout=subprocess.PIPE, text=True, check=True).stdout
-
-
-def save(name, text):
-    with open(name, "w") as file:
-        file.write(text)
+def output_of(*arguments, text):
+    run = tally(*arguments, text=text)
+    assert run.code == 0, (arguments, text, run)
+    return run.output
 
 
 def agree(shearers, periods, low, high, length):
-    roster = "".join(f"shearer: S{at} {low}..{high}\n" for at in range(shearers))
-    settings = f"periods: {periods}\nchange: 6\nlength: {length}\nalphabet: {VISIBLE_ASCII}\n"
-    save("crew", settings + roster)
+    crew = {"shearers": [(f"S{at}", low, high) for at in range(shearers)], "periods": periods,
+            "change": 6, "alphabet": VISIBLE_ASCII}
+    save_agreement(crew, length)
 
 
 def text_of(rows):
@@ -40,7 +36,7 @@ def cell_near(pace):
     return pace + rng.randint(-2, 2)
 
 
-def season():
+def hundred_days():
     """The office has only what it decoded, and one message in five is lost."""
     agree(12, 4, 15, 80, 160)
     paces = [rng.randint(25, 70) for _ in range(12)]
@@ -51,8 +47,8 @@ def season():
         rows = [["-"] * 4 if rng.random() < 0.05 else [cell_near(pace) for _ in range(4)]
                 for pace in paces]
         today = text_of(rows)
-        message = tally("encode", "crew", "-", *confirmation, text=today)
-        plain = tally("encode", "crew", "-", text=today)
+        message = output_of("encode", "crew", "-", *confirmation, text=today)
+        plain = output_of("encode", "crew", "-", text=today)
         assert len(message) <= len(plain)
         sent += len(message) - 1
         by_counts += len(plain) - 1
@@ -60,12 +56,12 @@ def season():
         save("camp", today)
         confirmation = []
         if rng.random() < 0.8:
-            received = tally("decode", "crew", "--yesterday", "office", text=message)
+            received = output_of("decode", "crew", "--yesterday", "office", text=message)
             assert counts_in(received) == today
             save("office", received)
             confirmation = ["--yesterday", "camp", "--arrived"]
 
-    print(f"the season took {sent} characters, against {by_counts} by counts alone")
+    print(f"a hundred days took {sent} characters, against {by_counts} by counts alone")
     assert sent < 0.9 * by_counts
 
 
@@ -73,15 +69,15 @@ def fullest_sheet(shearers, periods, high, length):
     """The last of all the sheets has the longest message, and it wastes no room."""
     agree(shearers, periods, 0, high, length)
     today = text_of([[high] * periods] * shearers)
-    message = tally("encode", "crew", "-", text=today)
-    assert counts_in(tally("decode", "crew", text=message)) == today
+    message = output_of("encode", "crew", "-", text=today)
+    assert counts_in(output_of("decode", "crew", text=message)) == today
 
     # Beside the counts, there's the check, the flag for the kind, and three empty sets of marks.
     numbers = (high + 1) ** (shearers * periods) * 8191 * 2**4
     assert len(message) - 1 <= math.ceil(math.log(numbers, len(VISIBLE_ASCII)))
 
 
-season()
+hundred_days()
 fullest_sheet(40, 4, 80, 160)
 fullest_sheet(20, 5, 999, 160)
 fullest_sheet(60, 5, 60, 480)

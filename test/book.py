@@ -1,6 +1,7 @@
 #!/usr/bin/env python3
 """Compares $PROGRAM's book with a plain model, which knows what the crew meant by each text."""
 import collections
+import dataclasses
 import re
 
 from support.draws import draw_crew, draw_next_day, draw_sheet, draw_start, rng
@@ -11,6 +12,19 @@ Sheet = collections.namedtuple("Sheet", "day rows")
 Line = collections.namedtuple("Line", "text sheet base")  # a blank or damaged one has no sheet
 ADVICE = "blank rather than delete"
 RESEND = "sent again without --arrived, blank this line, and leave both earlier sheets in"
+
+
+@dataclasses.dataclass
+class Answer:
+    """What `book` gives. A book's standard error is in `notes`, and a refusal's in the last two."""
+    code: int
+    output: str = ""
+    notes: list = dataclasses.field(default_factory=list)  # each line but a weak alphabet's
+    named: dict = dataclasses.field(default_factory=dict)  # dates and figures, by line number
+    times_advised: int = 0  # to blank a line rather than delete it
+
+    def book_alone(self):
+        return self.code, self.output
 
 
 def sent(crew, sheet, base=None):
@@ -73,20 +87,15 @@ def same_counts(crew, season, days):
 
 
 def model(crew, log, keep, first=None, last=None):
-    """Returns the exit code, the output, and what's said on standard error.
-
-    With a book that's each line. With a refusal it's the dates and figures for each line that's
-    named, and under ADVICE how often it says to blank a line rather than delete it.
-    """
     asked = range(first or 0, (365 if last is None else last) + 1)
     if not asked or asked[0] < 0 or asked[-1] > 365:
-        return 2, "", {}
+        return Answer(2)
 
     texts = {number: line for number, line in enumerate(log, 1) if line.text.strip()}
     read = {number: line.sheet for number, line in texts.items() if is_read(line, log)}
     kept = [read[number] for number in keep if number in read]
     if set(keep) - set(texts) or any(a.day == b.day and a != b for a in kept for b in kept):
-        return 2, "", {}
+        return Answer(2)
 
     named = {}
     for number, line in texts.items():
@@ -94,7 +103,6 @@ def model(crew, log, keep, first=None, last=None):
             named[number] = [str(date_of(crew, line.base.day))] if line.base else []
             if line.base and possible_yesterdays(line, log):
                 named[number] = [str(date_of(crew, line.sheet.day)), *named[number], RESEND]
-            named[ADVICE] = 1
         elif all(sheet.day != line.sheet.day for sheet in kept):
             if any(sheet.day == line.sheet.day and sheet != line.sheet for sheet in read.values()):
                 named[number] = [str(date_of(crew, line.sheet.day)),
@@ -102,10 +110,10 @@ def model(crew, log, keep, first=None, last=None):
     season = dict([*read.values(), *kept])
     counted = {day: rows for day, rows in season.items() if day in asked}
     if named or not counted:
-        return 1, "", named
+        return Answer(1, named=named, times_advised=0 if set(read) == set(texts) else 1)
     days = range(asked[0], (max(counted) if last is None else last) + 1)
     said = disputed_lines(crew, read, kept) + same_counts(crew, season, days)
-    return 0, book_text(crew, counted, days), said
+    return Answer(0, book_text(crew, counted, days), notes=said)
 
 
 def book(crew, log, keep, first=None, last=None):
@@ -118,14 +126,12 @@ def book(crew, log, keep, first=None, last=None):
         said = run.errors.splitlines()
         if len(crew["alphabet"]) in WEAK_SIZES:
             assert said.pop(0).startswith("tally: warning: an alphabet of")
-        return 0, run.output, said
+        return Answer(0, run.output, notes=said)
 
     assert not re.search("warning|kept|set aside", run.errors)
     named = {int(number): re.findall(r"\d{4}-\d\d-\d\d|(?<=This one has ).*|" + RESEND, reason)
              for number, reason in re.findall(r"line (\d+): (.*)", run.errors)}
-    if ADVICE in run.errors:
-        named[ADVICE] = run.errors.count(ADVICE)
-    return run.code, run.output, named
+    return Answer(run.code, run.output, named=named, times_advised=run.errors.count(ADVICE))
 
 
 def with_first_cell(sheet, cell):
@@ -184,12 +190,13 @@ def compare(crew, span=()):
     answer = book(crew, log, keep, *span)
     assert answer == model(crew, log, keep, *span), (crew, log, keep, span, answer)
 
-    if answer[0] != 2:
+    if answer.code != 2:
         again = [line for line in log for _ in range(rng.randint(1, 3))]
         rng.shuffle(again)
         same_sheets = [again.index(log[number - 1]) + 1 for number in keep]
-        assert book(crew, again, same_sheets, *span)[:2] == answer[:2], (crew, log, again, keep)
-    return answer[0]
+        shuffled = book(crew, again, same_sheets, *span)
+        assert shuffled.book_alone() == answer.book_alone(), (crew, log, again, keep)
+    return answer.code
 
 
 def advice_gives_the_right_book(crew):
@@ -208,15 +215,15 @@ def advice_gives_the_right_book(crew):
 
     # The office knows only what the error says, so it asks the crew for the date that's named.
     by_date = {str(date_of(crew, sheet.day)): sheet for sheet in later}
-    code, _, named = book(crew, log, keep)
-    assert code == 1
-    for number in range(1, len(log) + 1):
-        if RESEND in named.get(number, []):
+    refusal = book(crew, log, keep)
+    assert refusal.code == 1
+    for number, said in sorted(refusal.named.items()):
+        if RESEND in said:
             log[number - 1] = Line("", None, None)
-            log.append(sent(crew, by_date[named[number][0]]))
+            log.append(sent(crew, by_date[said[0]]))
 
     meant = book_text(crew, dict([kept, *later]), range(later[-1].day + 1))
-    assert book(crew, log, keep)[:2] == (0, meant), (crew, log, keep)
+    assert book(crew, log, keep).book_alone() == (0, meant), (crew, log, keep)
 
 
 def split_book(crew, text):
@@ -230,9 +237,9 @@ def split_book(crew, text):
 def weeks_add_up(crew, log, first, count):
     """This uses no model. It holds the weeks' own books up against the book for all of them."""
     def printed(first, last):
-        code, text, _ = book(crew, log, [], first, last)
-        assert code == 0
-        return split_book(crew, text)
+        answer = book(crew, log, [], first, last)
+        assert answer.code == 0
+        return split_book(crew, answer.output)
 
     last = first + 7 * count - 1
     weeks = [printed(day, day + 6) for day in range(first, last, 7)]
@@ -250,10 +257,10 @@ def whole_year():
     for day in range(1, 366):
         sheets.append(Sheet(day, draw_next_day(crew, sheets[-1].rows)))
     log = [sent(crew, sheet, base) for sheet, base in zip(sheets, [None, *sheets])]
-    assert book(crew, log[::-1] * 100, []) == (0, book_text(crew, dict(sheets), range(366)), [])
+    assert book(crew, log[::-1] * 100, []) == Answer(0, book_text(crew, dict(sheets), range(366)))
 
     last_week = book_text(crew, dict(sheets[359:]), range(359, 366))
-    assert book(crew, log[::-1] * 100, [], 359, 365) == (0, last_week, [])
+    assert book(crew, log[::-1] * 100, [], 359, 365) == Answer(0, last_week)
 
     # The last of these weeks runs past the log's latest date.
     weeks_add_up(crew, log[:40], 2, 6)

@@ -2,7 +2,7 @@
 
 ## Rules that must always hold
 1. The office reads exactly what the crew wrote down, with the date if the sheet has one. A count outside
-   the agreed limits is never clipped, and an absence is never shown as none shorn, or the other way round.
+   the agreed limits is never clipped, and an absence is never shown as a count of 0, or the other way round.
 2. Yesterday's sheet is used only if I confirm that it arrived.
 3. I get the shorter of the two kinds of message, in the permitted characters and length.
 4. A message is always refused if one character is changed to another visible one, two neighbors are
@@ -54,8 +54,8 @@
 - Only the sheet that's being sent is warned of as cut short, and not a `--yesterday` sheet.
 - `decode` stops at a `--yesterday` sheet that's missing or doesn't fit the agreement, even if the
   message doesn't need it. That includes a date that's missing or out of range.
-- Warnings come before the output, and not with a refusal. A book has the warning of a weak alphabet first,
-  then the lines that are kept or set aside, and then the warnings of the same counts, by earliest date.
+- Warnings, and the lines that are kept or set aside, come before the output, and not with a refusal. A weak
+  alphabet is warned of first, then come those lines, and then the same counts, by their earliest dates.
 
 ### The book
 - A line of the log ends at a line feed. It's blank if it has only white space and invisible characters.

@@ -1,0 +1,3 @@
+LxcvQx27yaU4
+7CSKBodHVLa5
+fpJ2Pdes1QY6

@@ -31,8 +31,8 @@ pub type BadKeep = no_text(Int) | different_sheets(Int, Int)
 // No sheet was read from the whole log, or none for the dates that the span narrows it to.
 pub type NoMessage = in_log | for_dates
 
-// Every line that stands in the way of a book, in the log's order. `no_message` is there if the
-// lines that could be read wouldn't make a book anyway.
+// Every line that stands in the way of a book, in the log's order. `no_message` is there if no
+// sheet was read for the span either.
 pub data Unsettled { doubts: List<Doubt>, no_message: NoMessage? }
 
 pub type Doubt = unread(line_number: Int, problem: Problem) | disputed(DisputedLine)

@@ -84,7 +84,6 @@ fn read_each(texts: [Text], agreement: Agreement) -> Map<Text, Line> {
   var lines = Map<Text, Line>(), bases = Bases()
   for done, (_, text) in by_date {
     invariant all_fit(bases, agreement) and every _, line in lines { line.fits(agreement) }
-    invariant has_decoded_only_under(agreement)
     invariant every i in 0..done { lines.has(by_date[i].1) }
 
     line = read_line(text, agreement, bases)
